@@ -1,0 +1,20 @@
+# Notes
+
+## Open questions about the spec
+- **What are the sample keys for?** They're taken to show where the real keys lie, so pieces get
+  equal shares of the samples and not equal shares of the alphabet. Progress doesn't use them.
+- **Which keys "exist"?** Any text that the alphabet spells, however short, counts as a key. So with
+  three decimal positions, "1", "10" and "100" are three keys, and each can be a boundary.
+- **What of a key that the alphabet doesn't spell?** It's accepted as a bound, a sample or a scan's
+  position, since real directories hold odd names. A boundary can then begin with such characters,
+  copied from the bounds or a sample.
+- **How even, and how short?** The two pull against each other. A boundary may move by a twentieth
+  of a piece to be shorter.
+
+## Rules that must always hold
+1. Every key in my range is in exactly one piece, and no other key is in any.
+2. Boundaries are strictly increasing in byte order, and lie strictly between my bounds.
+3. I get the number of pieces that I asked for, and fewer only when the keys have run out.
+4. The pieces are even: in width, or in their shares of my samples if I gave some.
+5. A key between two others is really between them, and is found whenever there is one.
+6. Progress stays between 0 and 1, and never falls as the key advances.
