@@ -4,9 +4,12 @@
 pub module
 
 import ./alphabet as alphabets
+import ./range as ranges
 
 pub type Alphabet = alphabets.Alphabet
 pub type AlphabetError = alphabets.AlphabetError
+pub type Range = ranges.Range
+pub type ReversedBounds = ranges.ReversedBounds
 
 // Characters for some common alphabets.
 pub const decimal = "0123456789"

@@ -1,0 +1,85 @@
+// A range of keys, and cutting one into pieces at given boundaries.
+
+must only panic explicitly
+
+// The keys from `low` up to but not including `high`, in byte order. If `high` is none, the range
+// has every key from `low` on.
+pub type Range { pub readonly low: Text, pub readonly high: Text? }
+  claim if @high is some(high) { @low <= high }
+
+pub data ReversedBounds {}
+
+ReversedBounds is Shown {
+  fn text(self) -> Text { "the low bound comes after the high bound" }
+}
+
+// Equal bounds make an empty range. The bounds needn't be spelled in any alphabet.
+pub fn Range.new(low: Str, high: Str?) -> Range fails ReversedBounds {
+  claim fails == (high is some(end) and end < low)
+  claim if succeeds { result.low == low and result.high == high }
+
+  if high is some(end) and end < low { fail ReversedBounds {} }
+  Range { low, high }
+}
+
+pub fn Range.all() -> Range {
+  claim every key: Text { result.has(key) }
+
+  Range { low: "", high: none }
+}
+
+pub fn Range.has(self, key: Str) -> Bool {
+  claim result == (@low <= key and not (@high is some(high) and high <= key))
+
+  @low <= key and is_before(key, @high)
+}
+
+// Whether a key comes before a high bound, where none is after every key.
+internal fn is_before(key: Str, high: Str?) -> Bool {
+  if high is some(end) { key < end } else { true }
+}
+
+// Whether the keys are strictly increasing, and strictly between the range's bounds.
+internal fn Range.can_cut_at(self, keys: [Text]) -> Bool {
+  claim result == @is_divided_by(keys)
+
+  if keys.is_empty() { return true }
+  for index in 1..keys.size {
+    if keys[index] <= keys[index - 1] { return false }
+  }
+
+  @low < keys[0] and is_before(keys[keys.size - 1], @high)
+}
+
+pub spec fn Range.is_divided_by(self, keys: [Text]) -> Bool {
+  keys.size == 0
+    or (@low < keys[0]
+      and (every index in 1..keys.size { keys[index - 1] < keys[index] })
+      and (if @high is some(high) { keys[keys.size - 1] < high }))
+}
+
+// Whether a key is in exactly one piece if it's in the range, and otherwise in none.
+pub spec fn Range.is_covered_at(self, key: Str, pieces: [Range]) -> Bool {
+  pieces.count(piece => piece.has(key)) == if @has(key) { 1 } else { 0 }
+}
+
+internal fn Range.cut_at(self, boundaries: [Text]) -> List<Range> {
+  proved require @is_divided_by(boundaries)
+  claim result.size == boundaries.size + 1
+  claim result[0].low == @low and result[boundaries.size].high == @high
+  claim every index, key in boundaries {
+    result[index].high == key and result[index + 1].low == key
+  }
+
+  claim every key: Text { @is_covered_at(key, result) }
+
+  var pieces = List<Range>(), low: Str = @low
+  pieces.reserve(boundaries.size + 1)
+  for boundary in boundaries {
+    pieces.push(Range { low, high: boundary })
+    low = boundary
+  }
+
+  pieces.push(Range { low, high: @high })
+  pieces
+}
