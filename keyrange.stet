@@ -4,10 +4,12 @@
 pub module
 
 import ./alphabet as alphabets
+import ./gauge as gauges
 import ./range as ranges
 
 pub type Alphabet = alphabets.Alphabet
 pub type AlphabetError = alphabets.AlphabetError
+pub type Gauge = gauges.Gauge
 pub type Range = ranges.Range
 pub type ReversedBounds = ranges.ReversedBounds
 

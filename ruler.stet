@@ -1,0 +1,70 @@
+// Long arithmetic on the fractions that keys stand for.
+//
+// A key's fraction can have any number of digits, but only the leading digits of a difference
+// matter. So two bounds are subtracted from left to right, until their difference is large enough
+// to measure with. The low bound stays a list of digits, and every other key in the range is a
+// count of steps from it, which fits in a word.
+
+import ./alphabet { Alphabet, Digit, DigitReader, Position }
+
+// One more digit of the largest radix, which is under 2^21, still leaves this inside an Int.
+internal const max_resolution = 1 << 41
+
+internal type Resolution = Int where 2 <= it <= max_resolution
+
+// Marks a range in steps of one unit of its last digit. Mark 0 is the low bound's fraction, and
+// mark `width` is the high bound's, both cut off after that digit.
+internal type Ruler {
+  // What both bounds start with. Every key in the range does too, so it isn't part of the fraction,
+  // and needn't be in the alphabet.
+  prefix: Text,
+
+  // The position of the first digit, which is the number of characters in the prefix.
+  start: Size,
+  low_digits: List<Digit>,
+  internal readonly width: Int,
+}
+
+// The width is at least `resolution`, unless the alphabet's positions run out or the bounds stand
+// for the same fraction.
+internal fn Ruler.new(alphabet: Alphabet, low: Str, high: Str?, resolution: Resolution) -> Ruler {
+  require if high is some(end) { low <= end }
+
+  // No high bound is the fraction 1, which is a difference of 1 before any digit and then zeros.
+  high_key = high else ""
+  var width = if high is none { 1 } else { 0 }
+
+  prefix = shared_prefix(low, high_key)
+  start = prefix.char_count()
+  var low_reader = DigitReader(low, prefix.size), high_reader = DigitReader(high_key, prefix.size)
+  var low_digits = List<Digit>()
+  while width < resolution {
+    if width == 0 and low_reader.is_done() and high_reader.is_done() { break }
+    position = alphabet.position(start + low_digits.size) else break
+    low_digit = low_reader.next(position)
+    width = width * position.radix() + high_reader.next(position) - low_digit
+    low_digits.push(low_digit)
+  }
+
+  Ruler { prefix, start, low_digits, width }
+}
+
+// The longest run of whole characters that both keys start with.
+internal fn shared_prefix(a: Str, b: Str) -> Str {
+  a.first_bytes(a.bytes.common_prefix(b.bytes).size)
+}
+
+// Subtracts the low bound from a key, which has to be in the ruler's range.
+internal fn Ruler.mark_of(self, alphabet: Alphabet, key: Str) -> Int {
+  var reader = DigitReader(key, @prefix.size), mark = 0
+  for index, low_digit in @low_digits {
+    position = @position(alphabet, index)
+    mark = mark * position.radix() + reader.next(position) - low_digit
+  }
+
+  mark
+}
+
+inline fn Ruler.position(self, alphabet: Alphabet, index: Int) -> read Position {
+  alphabet.position(@start + index) else panic("a ruler is used with the alphabet that made it")
+}

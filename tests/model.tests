@@ -1,0 +1,112 @@
+// A slow, plain version of the rules, and random cases to try. It works on whole fractions as big
+// integers, and calls nothing of the package's except to build an Alphabet.
+
+import big { Integer }
+import keyrange { Alphabet }
+import random { Rng }
+
+// An alphabet as its user would describe it. Each text is sorted, with no repeats.
+pub data Scheme { positions: List<Text>, rest: Text? }
+
+pub fn Scheme.alphabet(self) -> Alphabet {
+  Alphabet.by_position(@positions.map(it => it[..]), @rest)
+}
+
+// It's empty past the last position.
+pub fn Scheme.chars_at(self, index: Int) -> List<Char> {
+  if index < @positions.size { @positions[index].char_list() } else { (@rest else "").char_list() }
+}
+
+// Two bounds in order, and an alphabet.
+pub data Case { scheme: Scheme, low: Text, high: Text? }
+
+pub fn Case.is_inside(self, key: Str) -> Bool {
+  @low < key and not (@high is some(high) and high <= key)
+}
+
+// The characters that both bounds start with.
+pub fn Case.prefix(self) -> Text {
+  var prefix = ""
+  for char in @low.chars {
+    if not (@high else "").starts_with("{prefix}{char}") { break }
+    prefix.push_char(char)
+  }
+
+  prefix
+}
+
+// Far more digits than any random key has, or any estimate reads.
+const depth = 100
+
+// A key's fraction, times `whole()`. None is the fraction 1.
+pub fn Case.value(self, key: Str?) -> Integer {
+  start = @prefix().char_count()
+  chars = (key else "").char_list()
+  var value = Integer.from_int(if key is none { 1 } else { 0 }), is_spelled = true
+  for index in start..start + depth {
+    allowed = @scheme.chars_at(index)
+    if allowed.is_empty() { break }
+    value = value.mul_int(allowed.size)
+    if is_spelled and index < chars.size {
+      value = value.add_int(allowed.count(char => char < chars[index]))
+      is_spelled = allowed.has(chars[index])
+    }
+  }
+
+  value
+}
+
+pub fn Case.width(self) -> Integer { @value(@high).sub(@value(@low)) }
+
+// How far through the range a key's fraction is, or none if the range has no width.
+pub fn Case.share_before(self, key: Str) -> F64? {
+  @value(key).sub(@value(@low)).divide_to_float(@width())
+}
+
+// Characters of each size in UTF-8, of which "é" and "ê" share their first byte.
+const pool = ['/', 'a', 'b', 'c', 'é', 'ê', '€', '😀']
+
+fn random_chars(edit rng: Rng, fewest: Int) -> Text {
+  count = fewest + rng.below(4)
+  rng.sample(pool, count).sorted().map(char => "{char}").join("")
+}
+
+// Adds up to `most` characters to a key. They're mostly in the alphabet, and often its first or
+// last, since those make long carries and equal fractions.
+pub fn Scheme.random_key(self, edit rng: Rng, start: Str, most: Int) -> Text {
+  var key: Text = start
+  for _ in 0..rng.below(most + 1) {
+    allowed = @chars_at(key.char_count())
+    key.push_char(match if allowed.is_empty() { 0 } else { rng.below(8) } {
+      0 => pool[rng.below(pool.size)]
+      1 | 2 => allowed[0]
+      3 | 4 => allowed[allowed.size - 1]
+      else => allowed[rng.below(allowed.size)]
+    })
+  }
+
+  key
+}
+
+pub fn random_case(edit rng: Rng) -> Case {
+  var scheme = Scheme { positions: [], rest: none }
+  for _ in 0..rng.below(6) { scheme.positions.push(random_chars(edit rng, 1)) }
+  if rng.chance(0.5) { scheme.rest = random_chars(edit rng, 2) }
+
+  start = scheme.random_key(edit rng, "", 1)
+  a = scheme.random_key(edit rng, start, 5)
+  b = scheme.random_key(edit rng, if rng.chance(0.15) { a } else { start }, 5)
+  if rng.chance(0.15) { return Case { scheme, low: a, high: none } }
+  if a <= b { Case { scheme, low: a, high: b } } else { Case { scheme, low: b, high: a } }
+}
+
+// Keys in and around a case's range, in no order and with repeats.
+pub fn Case.random_keys(self, edit rng: Rng, count: Int) -> List<Text> {
+  starts = [@prefix(), @prefix(), @low, @high else ""]
+  var keys = List<Text>()
+  for _ in 0..count {
+    keys.push(@scheme.random_key(edit rng, starts[rng.below(starts.size)], 4))
+  }
+
+  keys
+}
