@@ -59,6 +59,33 @@ internal inline fn Alphabet.position(self, index: Int) -> read Position? {
   try @rest
 }
 
+// The very next key in byte order that keeps this one's first `kept` characters, and is spelled in
+// the alphabet from there on. It finds the keys that fractions can't tell apart, like "1" and "10".
+internal fn Alphabet.key_after(self, key: Str, kept: Size) -> Text? {
+  chars = key.char_list()
+  var spelled = kept
+  while spelled < chars.size
+      and @position(spelled) is some(position)
+      and position.has(chars[spelled]) {
+    spelled += 1
+  }
+
+  if spelled == chars.size and @position(spelled) is some(position) {
+    return "{key}{position.char(0)}"
+  }
+
+  for index in reverse kept..min(spelled + 1, chars.size) {
+    position = @position(index) else continue
+    later = position.char_after(chars[index]) else continue
+    var next = ""
+    for char in chars[..index] { next.push_char(char) }
+    next.push_char(later)
+    return next
+  }
+
+  none
+}
+
 fn Position.from_chars(text: Str) -> Position? {
   var chars = text.char_list()
   chars.sort()
@@ -79,6 +106,14 @@ internal fn Position.char(self, digit: Int) -> Char {
   require 0 <= digit < @radix()
 
   @chars[digit]
+}
+
+fn Position.count_below(self, char: Char) -> Digit { @chars.partition_point(other => other < char) }
+
+fn Position.has(self, char: Char) -> Bool { @chars.get(@count_below(char)) == char }
+
+fn Position.char_after(self, char: Char) -> Char? {
+  try @chars.get(@chars.partition_point(other => other <= char))
 }
 
 // Reads a key's digits from left to right, and then zeros forever.
@@ -106,7 +141,7 @@ internal inline fn DigitReader.next(edit self, position: Position) -> Digit {
 
 fn DigitReader.next_beyond_ascii(edit self, position: Position) -> Digit {
   (char, size) = @key.decode_char(@at) else panic("a key is read from between two characters")
-  digit = position.chars.partition_point(other => other < char)
+  digit = position.count_below(char)
   @at = if position.chars.get(digit) == char { @at + size } else { @key.size }
   digit
 }

@@ -5,6 +5,7 @@ pub module
 
 import ./alphabet as alphabets
 import ./gauge as gauges
+import ./midpoint
 import ./range as ranges
 
 pub type Alphabet = alphabets.Alphabet
@@ -18,3 +19,18 @@ pub const decimal = "0123456789"
 pub const hex = "0123456789abcdef"
 pub const lowercase = "abcdefghijklmnopqrstuvwxyz"
 pub const printable: Text = List.filled_by(95, index => u8(32 + index)).utf8_lossy()
+
+// Returns a short key that's strictly between two others, or none if the alphabet has no such key.
+// If `high` is none, any key after `low` will do.
+//
+// It's the shortest key that doesn't end in its position's first character, and the middle one if
+// several are as short. A key like "10" is the last resort, since nothing fits between it and "1".
+pub fn between(alphabet: Alphabet, low: Str, high: Str?) -> Text? fails ReversedBounds {
+  claim fails == (high is some(end) and end < low)
+  claim if succeeds and result is some(key) { low < key and not (high is some(end) and end <= key) }
+
+  if high is some(end) and end < low { fail ReversedBounds {} }
+  key = try midpoint.key_between(alphabet, low, high)
+  if key <= low or not ranges.is_before(key, high) { panic("the key isn't between its bounds") }
+  key
+}

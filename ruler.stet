@@ -20,7 +20,7 @@ internal type Ruler {
   prefix: Text,
 
   // The position of the first digit, which is the number of characters in the prefix.
-  start: Size,
+  internal readonly start: Size,
   low_digits: List<Digit>,
   internal readonly width: Int,
 }
@@ -67,4 +67,47 @@ internal fn Ruler.mark_of(self, alphabet: Alphabet, key: Str) -> Int {
 
 inline fn Ruler.position(self, alphabet: Alphabet, index: Int) -> read Position {
   alphabet.position(@start + index) else panic("a ruler is used with the alphabet that made it")
+}
+
+// Spells the shortest key whose fraction is one of the marks from `first` to `last`. If several are
+// as short, it's the middle one. Returns none if the only mark is the fraction 1, which has no key.
+//
+// `digits` is scratch space, which a caller can reuse.
+internal fn Ruler.shortest_key(
+  self,
+  alphabet: Alphabet,
+  first: Int,
+  last: Int,
+  edit digits: List<Digit>,
+) -> Text? {
+  require 0 <= first <= last <= @width
+
+  // Drop the last digit for as long as some mark has a zero there. The marks that do are then
+  // counted in the larger steps of the digit before.
+  var size = @low_digits.size, from = first, to = last
+  while size > 0 {
+    radix = @position(alphabet, size - 1).radix()
+    low_digit = @low_digits[size - 1]
+    (coarse_from, coarse_to) = ((low_digit + from).ceil_div(radix), (low_digit + to) / radix)
+    if coarse_from > coarse_to { break }
+    (size, from, to) = (size - 1, coarse_from, coarse_to)
+  }
+
+  // Add the mark to the low bound, from right to left.
+  digits.clear()
+  digits.extend(@low_digits[..size])
+  var carry = from + (to - from) / 2
+  for index in reverse 0..size {
+    radix = @position(alphabet, index).radix()
+    sum = digits[index] + carry
+    (carry, digits[index]) = if sum < radix { (0, sum) } else { (sum / radix, sum % radix) }
+  }
+
+  if carry > 0 { return none }
+
+  var key = ""
+  key.reserve(@prefix.size + size)
+  key.add(@prefix)
+  for index, digit in digits { key.push_char(@position(alphabet, index).char(digit)) }
+  key
 }

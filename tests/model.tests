@@ -35,6 +35,35 @@ pub fn Case.prefix(self) -> Text {
   prefix
 }
 
+// Whether a key is the prefix followed by the alphabet's characters.
+pub fn Case.spells(self, key: Str) -> Bool {
+  chars = key.char_list()
+  for index in @prefix().char_count()..chars.size {
+    if not @scheme.chars_at(index).has(chars[index]) { return false }
+  }
+
+  key.starts_with(@prefix())
+}
+
+// Whether a key ends in its position's first character.
+pub fn Case.ends_in_zero(self, key: Str) -> Bool {
+  chars = key.char_list()
+  chars.last() == @scheme.chars_at(chars.size - 1).first()
+}
+
+// Lists the keys that are strictly inside the range, shortest first, by trying every spelling. It
+// stops after the length at which `is_enough` is true, or when no longer key could be inside.
+pub fn Case.keys_inside(self, is_enough: fn([Text]) -> Bool) -> List<Text> {
+  var found = List<Text>(), stems: List<Text> = [@prefix()]
+  while not stems.is_empty() and not is_enough(found) {
+    longer = stems.flat_map(stem => @scheme.chars_at(stem.char_count()).map(char => "{stem}{char}"))
+    stems = longer.filter(key => @is_inside(key) or @low.starts_with(key))
+    found.append(stems.filter(key => @is_inside(key)))
+  }
+
+  found
+}
+
 // Far more digits than any random key has, or any estimate reads.
 const depth = 100
 

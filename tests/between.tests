@@ -1,0 +1,53 @@
+import keyrange { Alphabet, ReversedBounds, between }
+import random
+import ./model
+
+fn in_decimal(low: Str, high: Str?) -> Text? { between(Alphabet(keyrange.decimal), low, high) }
+
+test "the key is the shortest, and then the middle one" {
+  expect in_decimal("1", "9") == "5"
+  expect in_decimal("1", "2") == "15"
+  expect in_decimal("123456", "2000001") == "2"
+  expect in_decimal("1999", "2") == "19995"
+  expect in_decimal("", none) == "5"
+  expect in_decimal("99", none) == "995"
+}
+
+test "a key that ends in zero is the last resort" {
+  expect in_decimal("1", "11") == "105"
+  expect in_decimal("1", "100") == "10"
+}
+
+test "neighbors have nothing between them" {
+  expect in_decimal("1", each("1", "10")) is none
+  expect between(Alphabet.by_position(["ab", "ab"]), "ab", "b") is none
+}
+
+test "the bounds needn't be in the alphabet" {
+  expect in_decimal("été/1", "été/3") == "été/2"
+  expect in_decimal("1~", "3") == "2"
+  expect in_decimal("1/", "11") == "105"
+  expect in_decimal("x", none) is none
+}
+
+test "reversed bounds are refused" { expect in_decimal("2", "1") fails ReversedBounds {} }
+
+test "there's always room for another key beside one that was found" (goes_up: List<Bool>) {
+  var low = "1", high = "2"
+  for is_up in goes_up {
+    key = in_decimal(low, high) else panic("there's no room between {low} and {high}")
+    if is_up { low = key } else { high = key }
+    expect low < high
+  }
+}
+
+test "it finds what trying every spelling finds" (seed: u64) {
+  var rng = random.new(seed)
+  for _ in 0..20 {
+    case = model.random_case(edit rng)
+    keys = case.keys_inside(found => found.any(key => not case.ends_in_zero(key)))
+    best = keys.filter(key => not case.ends_in_zero(key))
+    expected = if best.is_empty() { keys.first() } else { best.get((best.size - 1) / 2) }
+    expect between(case.scheme.alphabet(), case.low, case.high) == expected
+  }
+}
