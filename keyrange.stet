@@ -4,6 +4,7 @@
 pub module
 
 import ./alphabet as alphabets
+import ./divide
 import ./gauge as gauges
 import ./midpoint
 import ./range as ranges
@@ -11,6 +12,7 @@ import ./range as ranges
 pub type Alphabet = alphabets.Alphabet
 pub type AlphabetError = alphabets.AlphabetError
 pub type Gauge = gauges.Gauge
+pub type PieceCount = divide.PieceCount
 pub type Range = ranges.Range
 pub type ReversedBounds = ranges.ReversedBounds
 
@@ -19,6 +21,33 @@ pub const decimal = "0123456789"
 pub const hex = "0123456789abcdef"
 pub const lowercase = "abcdefghijklmnopqrstuvwxyz"
 pub const printable: Text = List.filled_by(95, index => u8(32 + index)).utf8_lossy()
+
+// Divides a range into pieces, in order. There are fewer than were asked for only if there are too
+// few keys between the bounds, and there's always at least one.
+pub fn split(alphabet: Alphabet, range: Range, pieces: PieceCount) -> List<Range> {
+  claim 1 <= result.size <= pieces
+  claim result[0].low == range.low and result[result.size - 1].high == range.high
+  claim every index in 1..result.size { result[index - 1].high == result[index].low }
+  claim every key: Text { range.is_covered_at(key, result) }
+  claim if range.has(range.low) {
+    every piece in result { piece.has(piece.low) }
+  }
+
+  range.cut_at(boundaries(alphabet, range, pieces))
+}
+
+// The keys at which `split` cuts the range. The range's own bounds aren't among them, so there's
+// one fewer than there are pieces.
+pub fn boundaries(alphabet: Alphabet, range: Range, pieces: PieceCount) -> List<Text> {
+  claim result.size < pieces and range.is_divided_by(result)
+
+  keys = divide.evenly(alphabet, range.low, range.high, pieces)
+  if keys.size >= pieces or not range.can_cut_at(keys) {
+    panic("the boundaries don't divide the range")
+  }
+
+  keys
+}
 
 // Returns a short key that's strictly between two others, or none if the alphabet has no such key.
 // If `high` is none, any key after `low` will do.

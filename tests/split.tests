@@ -1,0 +1,92 @@
+import keyrange { Alphabet, Range, boundaries, split }
+import random
+import ./model
+
+fn in_decimal(low: Str, high: Str?, pieces: Int) -> List<Text> {
+  boundaries(Alphabet(keyrange.decimal), Range(low, high), pieces)
+}
+
+test "pieces run from the low bound to the high one" {
+  expect split(Alphabet(keyrange.hex), Range.all(), 4)
+    == [Range("", "4"), Range("4", "8"), Range("8", "c"), Range("c", none)]
+}
+
+test "one piece is the whole range, even an empty one" {
+  expect split(Alphabet(keyrange.hex), Range("1", "2"), 1) == [Range("1", "2")]
+  expect split(Alphabet(keyrange.hex), Range("1", "1"), 5) == [Range("1", "1")]
+}
+
+test "boundaries are no longer than evenness needs" {
+  expect in_decimal("", none, 3) == ["33", "67"]
+  expect in_decimal("1000001", "4999999", 4) == ["2", "3", "4"]
+  expect in_decimal("logs/1", "logs/2", 4) == ["logs/125", "logs/15", "logs/175"]
+}
+
+test "carries cross long runs of digits" {
+  nines = "9".repeat(500)
+  zeros = "0".repeat(500)
+  expect in_decimal("1{nines}8", "2{zeros}2", 4) == ["1{nines}9", "2", "2{zeros}1"]
+}
+
+test "each position counts in its own characters" {
+  shelves = Alphabet.by_position(["AB", "-", "123"], rest: keyrange.decimal)
+  expect boundaries(shelves, Range.all(), 6) == ["A-2", "A-3", "B", "B-2", "B-3"]
+}
+
+test "too few keys give fewer pieces" {
+  alphabet = Alphabet.by_position(["ab", "ab"])
+  expect boundaries(alphabet, Range.all(), each(7, 8, Int.max_value()))
+    == ["a", "aa", "ab", "b", "ba", "bb"]
+  expect boundaries(Alphabet(keyrange.decimal), Range("1", "1000"), Int.max_value())
+    == ["10", "100"]
+  expect in_decimal("1", "10", 2).is_empty()
+}
+
+test "keys that end in zero are only used once the others have run out" {
+  expect boundaries(Alphabet.by_position(["ab", "ab"]), Range.all(), 4) == ["ab", "b", "bb"]
+}
+
+test "there are as many pieces as asked for, or one more than there are keys" (seed: u64) {
+  var rng = random.new(seed)
+  for _ in 0..10 {
+    case = model.random_case(edit rng)
+    pieces = rng.between(1, 30)
+    keys = boundaries(case.scheme.alphabet(), Range(case.low, case.high), pieces)
+    expect keys.size == min(pieces - 1, case.keys_inside(found => found.size >= pieces).size)
+    expect keys.all(key => case.is_inside(key) and case.spells(key))
+    for index in 1..keys.size { expect keys[index - 1] < keys[index] }
+  }
+}
+
+test "a boundary is near its place, and no shorter key is about as near" (seed: u64) {
+  var rng = random.new(seed)
+  case = model.random_case(edit rng)
+  pieces = rng.between(2, 12)
+
+  width = case.width().to_float() else panic("the model's fractions fit in a float")
+  if width < F64(pieces) { return }
+
+  // Where the alphabet's positions run out, a boundary can't be placed finer than the last one.
+  rounding = F64(pieces) / width
+  for index, key in boundaries(case.scheme.alphabet(), Range(case.low, case.high), pieces) {
+    expect pieces_off(case, key, index + 1, pieces) <= max(1.0 / 20.0, rounding / 2.0) + 1e-9
+
+    // The nearest shorter keys are among those that differ from a start of it in the last place.
+    chars = key.char_list()
+    for size in case.prefix().char_count()..chars.size {
+      stem = chars[..size].map(char => "{char}").join("")
+      for char in case.scheme.chars_at(size) {
+        other = "{stem}{char}"
+        if size + 1 < chars.size and case.is_inside(other) {
+          expect pieces_off(case, other, index + 1, pieces) > 1.0 / 25.0 - 4.0 * rounding
+        }
+      }
+    }
+  }
+}
+
+// How far a key is from where a boundary belongs, in pieces.
+fn pieces_off(case: model.Case, key: Str, number: Int, pieces: Int) -> F64 {
+  share = case.share_before(key) else panic("the range has a width")
+  (share * F64(pieces) - F64(number)).abs()
+}
