@@ -1,8 +1,9 @@
 // Chooses the boundaries that divide a range into pieces.
 
 import ./alphabet { Alphabet, Digit }
-import ./range { is_before }
-import ./ruler { Ruler, max_resolution }
+import ./midpoint { key_between }
+import ./range { Range, is_before }
+import ./ruler { Ruler, max_resolution, shared_prefix }
 
 pub type PieceCount = Int where it >= 1
 
@@ -14,7 +15,7 @@ const leeway_parts = 20
 
 // Returns the boundaries of pieces that are equally wide. There are fewer than `pieces - 1` only if
 // they're all the keys that the alphabet spells between the bounds.
-internal fn evenly(alphabet: Alphabet, low: Str, high: Str?, pieces: PieceCount) -> List<Text> {
+fn evenly(alphabet: Alphabet, low: Str, high: Str?, pieces: PieceCount) -> List<Text> {
   require if high is some(end) { low <= end }
 
   resolution = min(pieces, max_resolution / marks_per_piece) * marks_per_piece
@@ -25,8 +26,8 @@ internal fn evenly(alphabet: Alphabet, low: Str, high: Str?, pieces: PieceCount)
   marks = if ruler.width == 0 { List<Text>() } else { divide_width(alphabet, ruler, ruler.width) }
   var boundaries = List<Text>(), missing = pieces - 1 - marks.size
   for index in 0..=marks.size {
-    var key: Text = if index == 0 { low } else { marks[index - 1] }
-    end: Str? = if index == marks.size { high } else { marks[index] }
+    (start, end) = bounds_of_part(low, high, marks, index)
+    var key: Text = start
     while missing > 0
         and alphabet.key_after(key, ruler.start) is some(next)
         and is_before(next, end) {
@@ -62,4 +63,88 @@ fn divide_width(alphabet: Alphabet, ruler: Ruler, pieces: PieceCount) -> List<Te
   }
 
   boundaries
+}
+
+// Returns the boundaries of pieces that have equal shares of the range's samples. If there are more
+// pieces than samples, each sample's part of the range is divided evenly in turn.
+internal fn by_samples(
+  alphabet: Alphabet,
+  range: Range,
+  pieces: PieceCount,
+  samples: [Str],
+) -> List<Text> {
+  var keys = samples.filter(key => range.has(key))
+  keys.sort_by(key => key)
+  keys.dedup()
+
+  groups = min(pieces, keys.size)
+  if groups <= 1 { return evenly(alphabet, range.low, range.high, pieces) }
+
+  var boundaries = List<Text>()
+  for group in 1..groups {
+    first = Int(i128(group) * keys.size / groups)
+    boundaries.push(separator(alphabet, keys[first - 1], keys[first]))
+  }
+
+  // A part with too few keys passes its share on to the later parts. If they can't take it either,
+  // it's offered to every part again, so that no key is left unused.
+  boundaries =
+    subdivide(alphabet, range, boundaries, pieces, (missing, parts) => missing.ceil_div(parts))
+  subdivide(alphabet, range, boundaries, pieces, (missing, _) => missing)
+}
+
+// A short key that's after `before`, and no later than `after`.
+fn separator(alphabet: Alphabet, before: Str, after: Str) -> Text {
+  require before < after
+
+  // No separator is shorter than `after`, cut off at the first character that differs.
+  shared = shared_prefix(before, after).size
+  (_, char_size) =
+    after.bytes.decode_char(shared) else panic("the later key goes on past the shared prefix")
+  shortest = after[..shared + char_size]
+
+  // The middle of the gap is a better guess, if it's as short.
+  if key_between(alphabet, before, after) is some(middle)
+      and middle.char_count() == shortest.char_count() {
+    return middle
+  }
+
+  shortest
+}
+
+// Adds boundaries inside the existing parts, from left to right, until there are enough pieces.
+// `share` says how many to try for in a part, given how many are missing and how many parts are
+// left.
+fn subdivide(
+  alphabet: Alphabet,
+  range: Range,
+  take existing: List<Text>,
+  pieces: PieceCount,
+  share: fn(Int, Int) -> Int,
+) -> List<Text> {
+  var missing = pieces - 1 - existing.size
+  if missing == 0 { return existing }
+
+  var boundaries = List<Text>()
+  for index in 0..=existing.size {
+    if missing > 0 {
+      (low, high) = bounds_of_part(range.low, range.high, existing, index)
+      added = evenly(alphabet, low, high, 1 + share(missing, existing.size + 1 - index))
+      missing -= added.size
+      boundaries.append(added)
+    }
+
+    if index < existing.size { boundaries.push(existing[index]) }
+  }
+
+  boundaries
+}
+
+// The bounds of one of the parts that some boundaries divide a range into.
+fn bounds_of_part(low: Str, high: Str?, boundaries: [Text], index: Int) -> (Str, Str?) {
+  require 0 <= index <= boundaries.size
+
+  from: Str = if index == 0 { low } else { boundaries[index - 1] }
+  to: Str? = if index == boundaries.size { high } else { boundaries[index] }
+  (from, to)
 }

@@ -24,7 +24,15 @@ pub const printable: Text = List.filled_by(95, index => u8(32 + index)).utf8_los
 
 // Divides a range into pieces, in order. There are fewer than were asked for only if there are too
 // few keys between the bounds, and there's always at least one.
-pub fn split(alphabet: Alphabet, range: Range, pieces: PieceCount) -> List<Range> {
+//
+// Without samples the pieces are equally wide. With them, they get equal shares of the samples,
+// which may come in any order. Repeats count once, and samples outside the range are ignored.
+pub fn split(
+  alphabet: Alphabet,
+  range: Range,
+  pieces: PieceCount,
+  samples: [Str] = [],
+) -> List<Range> {
   claim 1 <= result.size <= pieces
   claim result[0].low == range.low and result[result.size - 1].high == range.high
   claim every index in 1..result.size { result[index - 1].high == result[index].low }
@@ -33,15 +41,20 @@ pub fn split(alphabet: Alphabet, range: Range, pieces: PieceCount) -> List<Range
     every piece in result { piece.has(piece.low) }
   }
 
-  range.cut_at(boundaries(alphabet, range, pieces))
+  range.cut_at(boundaries(alphabet, range, pieces, samples))
 }
 
 // The keys at which `split` cuts the range. The range's own bounds aren't among them, so there's
 // one fewer than there are pieces.
-pub fn boundaries(alphabet: Alphabet, range: Range, pieces: PieceCount) -> List<Text> {
+pub fn boundaries(
+  alphabet: Alphabet,
+  range: Range,
+  pieces: PieceCount,
+  samples: [Str] = [],
+) -> List<Text> {
   claim result.size < pieces and range.is_divided_by(result)
 
-  keys = divide.evenly(alphabet, range.low, range.high, pieces)
+  keys = divide.by_samples(alphabet, range, pieces, samples)
   if keys.size >= pieces or not range.can_cut_at(keys) {
     panic("the boundaries don't divide the range")
   }

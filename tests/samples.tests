@@ -1,0 +1,71 @@
+import keyrange { Alphabet, Range, boundaries, split }
+import random
+import ./model
+
+fn in_lowercase(pieces: Int, samples: [Str]) -> List<Text> {
+  boundaries(Alphabet(keyrange.lowercase), Range("b", "y"), pieces, samples)
+}
+
+test "boundaries go where the samples are" {
+  samples = ["mabel", "mack", "madge", "mae", "mark", "martha", "marvin", "wendy"]
+  expect in_lowercase(4, samples) == ["mad", "mal", "maru"]
+}
+
+test "order, repeats and samples outside the range make no difference" {
+  expect in_lowercase(2, ["z", "h", "c", "c", "c", "a", "y", "f", "d"])
+    == in_lowercase(2, ["c", "d", "f", "h"])
+  expect in_lowercase(5, ["a", "y", "z"]) == in_lowercase(5, [])
+}
+
+test "with more pieces than samples, each sample's part is divided evenly" {
+  expect boundaries(Alphabet(keyrange.decimal), Range.all(), 4, ["1", "3"]) == ["1", "2", "6"]
+}
+
+test "samples outside the alphabet are still told apart" {
+  expect in_lowercase(4, ["josé/c", "josé/g", "josê", "josë1"]) == ["josé/e", "josê", "josë"]
+}
+
+test "a part with too few keys gives its share to the others, on either side" {
+  decimal = Alphabet(keyrange.decimal)
+  expect boundaries(decimal, Range("1", "2"), 4, ["1", "10"]) == ["10", "133", "167"]
+  expect boundaries(decimal, Range("1", "20"), 4, ["19", "2"]).size == 3
+}
+
+test "samples never cost a piece, and are shared out equally" (seed: u64) {
+  var rng = random.new(seed)
+  for _ in 0..10 {
+    case = model.random_case(edit rng)
+    wanted = rng.between(1, 20)
+    count = rng.below(40)
+    samples = case.random_keys(edit rng, count)
+    range = Range(case.low, case.high)
+    pieces = split(case.scheme.alphabet(), range, wanted, samples)
+    available = case.keys_inside(found => found.size >= wanted).size
+    expect min(wanted, available + 1) <= pieces.size <= wanted
+
+    inside = Set.of(samples.filter(key => key == case.low or case.is_inside(key)))
+      .keys()
+      .filter(key => key != case.high)
+    for piece in pieces {
+      held = inside.count(key => piece.has(key))
+      expect inside.size / wanted <= held <= inside.size.ceil_div(wanted)
+    }
+
+    for key in samples {
+      expect pieces.count(piece => piece.has(key)) == Int(inside.has(key))
+    }
+  }
+}
+
+test "boundaries keep to the alphabet if the bounds and the samples do" (seed: u64) {
+  var rng = random.new(seed)
+  for _ in 0..10 {
+    case = model.random_case(edit rng)
+    if not case.spells(case.low) or not case.spells(case.high else "") { continue }
+    samples = case.random_keys(edit rng, 20).filter(key => case.spells(key))
+    wanted = rng.between(1, 20)
+    keys = boundaries(case.scheme.alphabet(), Range(case.low, case.high), wanted, samples)
+    expect keys.all(key => case.spells(key))
+    expect keys.size == min(wanted - 1, case.keys_inside(found => found.size >= wanted).size)
+  }
+}
