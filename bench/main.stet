@@ -1,0 +1,47 @@
+// Times each call on large inputs.
+
+import keyrange { Alphabet, Gauge, Range }
+import random
+
+const million = 1_000_000
+
+// `work` returns a number, which is printed so that the work can't be optimized away.
+fn time<E>(name: Str, work: fn() -> Int fails E) fails E {
+  start = Clock.monotonic()
+  answer = work()
+  Console.print("{name.pad_end(48)} {Clock.monotonic() - start}  ({answer})")
+}
+
+fn main() {
+  alphabet = Alphabet(keyrange.hex)
+  range = Range("objects/0", "objects/g")
+  var rng = random.new(1), keys = List<Text>()
+  for _ in 0..million { keys.push("objects/{rng.next().hex(16)}") }
+  sorted = keys.sorted()
+
+  time("a million boundaries", () => keyrange.boundaries(alphabet, range, million).size)
+  time("a million pieces", () => keyrange.split(alphabet, range, million).size)
+  time(
+    "1,000 pieces from a million samples",
+    () => keyrange.split(alphabet, range, 1000, keys).size,
+  )
+  time("the same, already sorted", () => keyrange.split(alphabet, range, 1000, sorted).size)
+  time(
+    "a million pieces from a million samples",
+    () => keyrange.split(alphabet, range, million, keys).size,
+  )
+  time("a million keys between neighbors", () => {
+    var found = 0
+    for index in 1..million {
+      found += Int(keyrange.between(alphabet, sorted[index - 1], sorted[index]) is not none)
+    }
+
+    found
+  })
+
+  gauge = Gauge(alphabet, range)
+  time("a million estimates", () => keys.count(key => gauge.progress(key) < 0.5))
+
+  close = Range("1{"f".repeat(million)}", "2")
+  time("100 pieces between bounds of a megabyte", () => keyrange.split(alphabet, close, 100).size)
+}
