@@ -15,8 +15,8 @@ internal type Resolution = Int where 2 <= it <= max_resolution
 // Marks a range in steps of one unit of its last digit. Mark 0 is the low bound's fraction, and
 // mark `width` is the high bound's, both cut off after that digit.
 internal type Ruler {
-  // What both bounds start with. Every key in the range does too, so it isn't part of the fraction,
-  // and needn't be in the alphabet.
+  // What every key in the range starts with. It isn't part of the fraction, so it needn't be in the
+  // alphabet.
   prefix: Text,
 
   // The position of the first digit, which is the number of characters in the prefix.
@@ -30,11 +30,17 @@ internal type Ruler {
 internal fn Ruler.new(alphabet: Alphabet, low: Str, high: Str?, resolution: Resolution) -> Ruler {
   require if high is some(end) { low <= end }
 
-  // No high bound is the fraction 1, which is a difference of 1 before any digit and then zeros.
-  high_key = high else ""
-  var width = if high is none { 1 } else { 0 }
+  // A high bound that's past every key with the prefix is the fraction 1, which is a difference of
+  // 1 before any digit, and then zeros.
+  prefix = range_prefix(low, high)
+  (high_key, whole) = if high is some(end) and end.starts_with(prefix) {
+    (end, 0)
+  } else {
+    (prefix, 1)
+  }
 
-  prefix = shared_prefix(low, high_key)
+  var width = whole
+
   start = prefix.char_count()
   var low_reader = DigitReader(low, prefix.size), high_reader = DigitReader(high_key, prefix.size)
   var low_digits = List<Digit>()
@@ -47,6 +53,17 @@ internal fn Ruler.new(alphabet: Alphabet, low: Str, high: Str?, resolution: Reso
   }
 
   Ruler { prefix, start, low_digits, width }
+}
+
+// What the bounds share, and one more character in a range like "logs/" to "logs0". That's the
+// usual way to name a folder's keys, and the slash is seldom in the alphabet.
+fn range_prefix(low: Str, high: Str?) -> Str {
+  end = high else return ""
+  shared = shared_prefix(low, end)
+  (low_char, low_size) = low.bytes.decode_char(shared.size) else return shared
+  (high_char, high_size) = end.bytes.decode_char(shared.size) else return shared
+  is_next = Int(high_char) == Int(low_char) + 1 and end.size == shared.size + high_size
+  if is_next { low[..shared.size + low_size] } else { shared }
 }
 
 // The longest run of whole characters that both keys start with.

@@ -9,7 +9,7 @@ const workers = 4
 fn main() {
   names = directory()
   alphabet = Alphabet(keyrange.lowercase)
-  staff = Range("staff/", "staff/~")
+  staff = Range("staff/", "staff0")
 
   Console.print("Without samples:")
   print_pieces(keyrange.split(alphabet, staff, workers), names)

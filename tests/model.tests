@@ -24,10 +24,11 @@ pub fn Case.is_inside(self, key: Str) -> Bool {
   @low < key and not (@high is some(high) and high <= key)
 }
 
-// The characters that both bounds start with.
+// The characters that every key in the range starts with.
 pub fn Case.prefix(self) -> Text {
   var prefix = ""
   for char in @low.chars {
+    if @high == "{prefix}{Char.of(u32(Int(char) + 1)) else char}" { return "{prefix}{char}" }
     if not (@high else "").starts_with("{prefix}{char}") { break }
     prefix.push_char(char)
   }
@@ -67,11 +68,13 @@ pub fn Case.keys_inside(self, is_enough: fn([Text]) -> Bool) -> List<Text> {
 // Far more digits than any random key has, or any estimate reads.
 const depth = 100
 
-// A key's fraction, times `whole()`. None is the fraction 1.
+// A key's fraction, in units of its last digit. None is the fraction 1, as is a high bound that's
+// past every key with the prefix.
 pub fn Case.value(self, key: Str?) -> Integer {
   start = @prefix().char_count()
+  is_one = not (key is some(text) and text.starts_with(@prefix()))
   chars = (key else "").char_list()
-  var value = Integer.from_int(if key is none { 1 } else { 0 }), is_spelled = true
+  var value = Integer.from_int(Int(is_one)), is_spelled = not is_one
   for index in start..start + depth {
     allowed = @scheme.chars_at(index)
     if allowed.is_empty() { break }

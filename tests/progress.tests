@@ -16,6 +16,7 @@ test "with no high bound, progress runs to the end of the alphabet" {
 test "the start that the bounds share needn't be in the alphabet" {
   gauge = Gauge(Alphabet(keyrange.hex), Range("фото/0", "фото/8"))
   expect gauge.progress("фото/2") == 0.25
+  expect Gauge(Alphabet(keyrange.hex), Range("фото/", "фото0")).progress("фото/4") == 0.25
 }
 
 test "bounds that differ early but are very close are still measured" {

@@ -61,7 +61,11 @@ test "boundaries keep to the alphabet if the bounds and the samples do" (seed: u
   var rng = random.new(seed)
   for _ in 0..10 {
     case = model.random_case(edit rng)
-    if not case.spells(case.low) or not case.spells(case.high else "") { continue }
+    if not case.spells(case.low) { continue }
+    if case.high is some(high) and high.starts_with(case.prefix()) and not case.spells(high) {
+      continue
+    }
+
     samples = case.random_keys(edit rng, 20).filter(key => case.spells(key))
     wanted = rng.between(1, 20)
     keys = boundaries(case.scheme.alphabet(), Range(case.low, case.high), wanted, samples)

@@ -22,6 +22,11 @@ test "boundaries are no longer than evenness needs" {
   expect in_decimal("logs/1", "logs/2", 4) == ["logs/125", "logs/15", "logs/175"]
 }
 
+test "a folder's range is split, though its slash isn't in the alphabet" {
+  expect in_decimal("logs/", "logs0", 4) == ["logs/25", "logs/5", "logs/75"]
+  expect in_decimal("logs/6", "logs0", 2) == ["logs/8"]
+}
+
 test "carries cross long runs of digits" {
   nines = "9".repeat(500)
   zeros = "0".repeat(500)
