@@ -1,0 +1,74 @@
+// Tries sizes that generated tests never reach.
+
+import keyrange { Alphabet, Gauge, Range }
+import random
+
+const million = 1_000_000
+
+data CheckFailed { rule: Text }
+
+fn check(rule: Str, holds: Bool) {
+  if not holds { fail CheckFailed { rule } }
+}
+
+fn main() {
+  many_pieces()
+  many_samples()
+  long_bounds()
+  every_character()
+}
+
+fn many_pieces() {
+  alphabet = Alphabet(keyrange.hex)
+  keys = keyrange.boundaries(alphabet, Range.all(), million)
+  check("a million pieces are all there", keys.size == million - 1)
+  gauge = Gauge(alphabet, Range.all())
+  for index, key in keys {
+    pieces_off = (gauge.progress(key) * F64(million) - F64(index + 1)).abs()
+    check("a million pieces are even and short", pieces_off <= 0.05 and key.size <= 6)
+  }
+}
+
+fn many_samples() {
+  var rng = random.new(1), samples = List<Text>()
+  for index in 0..million { samples.push("{rng.below(1 << rng.below(40))}/{index}") }
+  keys = keyrange.boundaries(Alphabet(keyrange.decimal), Range.all(), 1000, samples)
+  samples.sort()
+  check("lopsided samples give every piece", keys.size == 999)
+  for index, key in keys {
+    before = samples.partition_point(sample => sample < key)
+    check("each piece has a thousand samples", before == (index + 1) * 1000)
+  }
+}
+
+fn long_bounds() {
+  alphabet = Alphabet(keyrange.decimal)
+  (nines, zeros) = ("9".repeat(million), "0".repeat(million))
+  range = Range("1{nines}8", "2{zeros}2")
+  keys = keyrange.boundaries(alphabet, range, 4)
+  check("a carry crosses a million digits", keys == ["1{nines}9", "2", "2{zeros}1"])
+  check("long bounds are measured", Gauge(alphabet, range).progress("2") == 0.5)
+  check(
+    "long bounds have a short key between",
+    keyrange.between(alphabet, range.low, range.high) == "2",
+  )
+
+  padded = keyrange.boundaries(alphabet, Range("1", "1{zeros}"), 3)
+  check("a million zeros have keys between", padded == ["10", "100"])
+}
+
+// The largest radix brings the arithmetic nearest to overflow, and most of all from a width that's
+// just under the limit.
+fn every_character() {
+  var chars = ""
+  for code in 0..0x11_0000 {
+    if Char.of(u32(code)) is some(char) { chars.push_char(char) }
+  }
+
+  keys = keyrange.boundaries(Alphabet(chars), Range.all(), 2 * million)
+  check("all of Unicode splits", keys.size == 2 * million - 1)
+
+  alphabet = Alphabet.by_position(List.filled(41, "01"), rest: chars)
+  gauge = Gauge(alphabet, Range("", "1".repeat(41)))
+  check("the widest ruler measures", (gauge.progress("1") - 0.5).abs() < 1e-9)
+}
