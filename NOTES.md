@@ -18,3 +18,20 @@
 4. The pieces are even: in width, or in their shares of my samples if I gave some.
 5. A key between two others is really between them, and is found whenever there is one.
 6. Progress stays between 0 and 1, and never falls as the key advances.
+
+## Other rules
+- Equal bounds are an empty range. It splits into one empty piece, and progress is 1 at its bound.
+- The start that every key in a range shares is kept as it is, and needn't be in the alphabet. That
+  includes the slash of a range like "logs/" to "logs0". Positions still count from the key's start.
+- If the bounds and the samples are in the alphabet after that start, so is every boundary.
+- A character outside its position's alphabet counts as the next one that's in it, and the rest of
+  that key is ignored. So is whatever comes after an alphabet's last position.
+- Repeated samples count once, and samples outside the range are ignored. A single sample changes
+  nothing.
+- With more pieces than samples, each sample gets a part of the range, and each part is divided
+  evenly. The earlier parts take any pieces that are left over.
+- When a range has fewer distinct fractions than pieces, keys that end in their position's first
+  character make up the number, lowest first.
+- Progress moves in steps of at most 2^-41, unless the alphabet's positions run out first. It can
+  reach 1 just before the high bound, and stays at 0 in a range whose bounds are the same fraction.
+- Every position needs a character, and the part of an alphabet that repeats needs two.
