@@ -11,6 +11,11 @@ test "pieces run from the low bound to the high one" {
     == [Range("", "4"), Range("4", "8"), Range("8", "c"), Range("c", none)]
 }
 
+test "the printable alphabet runs from the space to the tilde" {
+  keys = boundaries(Alphabet(keyrange.printable), Range.all(), 95)
+  expect keys.size == 94 and keys[0] == "!" and keys[93] == "~"
+}
+
 test "one piece is the whole range, even an empty one" {
   expect split(Alphabet(keyrange.hex), Range("1", "2"), 1) == [Range("1", "2")]
   expect split(Alphabet(keyrange.hex), Range("1", "1"), 5) == [Range("1", "1")]
