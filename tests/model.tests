@@ -65,8 +65,8 @@ pub fn Case.keys_inside(self, is_enough: fn([Text]) -> Bool) -> List<Text> {
   found
 }
 
-// Far more digits than any random key has, or any estimate reads.
-const depth = 100
+// Far more digits than the bounds have, or any estimate reads.
+fn Case.depth(self) -> Int { 100 + max(@low.char_count(), (@high else "").char_count()) }
 
 // A key's fraction, in units of its last digit. None is the fraction 1, as is a high bound that's
 // past every key with the prefix.
@@ -75,7 +75,7 @@ pub fn Case.value(self, key: Str?) -> Integer {
   is_one = not (key is some(text) and text.starts_with(@prefix()))
   chars = (key else "").char_list()
   var value = Integer.from_int(Int(is_one)), is_spelled = not is_one
-  for index in start..start + depth {
+  for index in start..start + @depth() {
     allowed = @scheme.chars_at(index)
     if allowed.is_empty() { break }
     value = value.mul_int(allowed.size)
@@ -130,6 +130,49 @@ pub fn random_case(edit rng: Rng) -> Case {
   b = scheme.random_key(edit rng, if rng.chance(0.15) { a } else { start }, 5)
   if rng.chance(0.15) { return Case { scheme, low: a, high: none } }
   if a <= b { Case { scheme, low: a, high: b } } else { Case { scheme, low: b, high: a } }
+}
+
+// Up to 100 characters, from anywhere in Unicode.
+fn many_random_chars(edit rng: Rng) -> Text {
+  var chars: List<Char> = ['a', 'é']
+  for _ in 0..rng.below(99) {
+    limit = [0x80, 0x800, 0x1_0000, 0x11_0000][rng.below(4)]
+    if Char.of(u32(rng.below(limit))) is some(char) { chars.push_unique(char) }
+  }
+
+  chars.sorted().map(char => "{char}").join("")
+}
+
+// A case with a large alphabet, and bounds that can be hundreds of bytes long. They may share a
+// long start, and may be so close that a carry runs through most of their digits.
+pub fn random_large_case(edit rng: Rng) -> Case {
+  var scheme = Scheme { positions: [], rest: many_random_chars(edit rng) }
+  for _ in 0..rng.below(4) { scheme.positions.push(many_random_chars(edit rng)) }
+
+  start = scheme.random_key(edit rng, "", if rng.chance(0.5) { 0 } else { 60 })
+  chars = scheme.chars_at(start.char_count())
+  digit = rng.below(chars.size - 1)
+  var low = "{start}{chars[digit]}", high = "{start}{chars[digit + 1]}"
+  for _ in 0..if rng.chance(0.5) { 0 } else { rng.below(60) } {
+    allowed = scheme.chars_at(low.char_count())
+    low.push_char(allowed[allowed.size - 1])
+    high.push_char(allowed[0])
+  }
+
+  low = scheme.random_key(edit rng, low, 20)
+  high = scheme.random_key(edit rng, high, 20)
+  Case { scheme, low, high: if rng.chance(0.15) { none } else { high } }
+}
+
+// Keys that leave a bound at any of its characters, and go on for up to 150 more.
+pub fn Case.random_long_keys(self, edit rng: Rng, count: Int) -> List<Text> {
+  var keys = List<Text>()
+  for _ in 0..count {
+    bound: Str = if rng.chance(0.5) { @low } else { @high else @low }
+    keys.push(@scheme.random_key(edit rng, bound.first_bytes(rng.below(bound.size + 9)), 150))
+  }
+
+  keys
 }
 
 // Keys in and around a case's range, in no order and with repeats.

@@ -2,6 +2,8 @@ import keyrange { Alphabet, Gauge, Range }
 import random
 import ./model
 
+const step = 1.0 / F64(1 << 41)
+
 test "progress is the key's share of the way from low to high" {
   gauge = Gauge(Alphabet(keyrange.decimal), Range("2", "6"))
   expect ["", "2", "3", "35", "4", "6", "9"].map(key => gauge.progress(key))
@@ -32,17 +34,38 @@ test "a range with no width stays at 0 until it's done" {
   expect Gauge(Alphabet(keyrange.decimal), Range("1", "1")).progress("1") == 1.0
 }
 
+test "progress moves in steps of 2^-41" {
+  gauge = Gauge(Alphabet("01"), Range.all())
+  expect gauge.progress("{"0".repeat(40)}1") == step
+  expect gauge.progress("1".repeat(41)) == 1.0 - step
+}
+
+test "a key's length doesn't change its place" {
+  gauge = Gauge(Alphabet(keyrange.decimal), Range("2", "6"))
+  for zeros in 0..1000 { expect gauge.progress("3{"0".repeat(zeros)}") == 0.25 }
+}
+
 test "progress never falls, and agrees with whole fractions" (seed: u64) {
   var rng = random.new(seed)
   case = model.random_case(edit rng)
+  expect_to_follow_the_model(case, case.random_keys(edit rng, 30))
+}
+
+test "the same holds for long keys and large alphabets" (seed: u64) {
+  var rng = random.new(seed)
+  case = model.random_large_case(edit rng)
+  expect_to_follow_the_model(case, case.random_long_keys(edit rng, 12))
+}
+
+fn expect_to_follow_the_model(case: model.Case, keys: [Text]) {
   gauge = Gauge(case.scheme.alphabet(), Range(case.low, case.high))
   var before = 0.0
-  for key in case.random_keys(edit rng, 30).sorted() {
+  for key in keys.sorted() {
     progress = gauge.progress(key)
     expect before <= progress <= 1.0
     before = progress
     if case.is_inside(key) {
-      expect (progress - (case.share_before(key) else 0.0)).abs() < 1e-11
+      expect (progress - (case.share_before(key) else 0.0)).abs() <= step + 1e-15
     }
   }
 }

@@ -21,6 +21,18 @@ test "with more pieces than samples, each sample's part is divided evenly" {
   expect boundaries(Alphabet(keyrange.decimal), Range.all(), 4, ["1", "3"]) == ["1", "2", "6"]
 }
 
+test "the earlier parts take the pieces that are left over" {
+  decimal = Alphabet(keyrange.decimal)
+  expect boundaries(decimal, Range("", "6"), 3, ["1", "5"]) == ["15", "3"]
+  expect boundaries(decimal, Range("", "6"), 8, ["1", "3", "5"])
+    == ["066", "133", "2", "266", "333", "4", "5"]
+}
+
+test "the middle of a gap is used if it has as few characters, whatever their bytes" {
+  expect boundaries(Alphabet("aé€"), Range.all(), 2, ["a", "€"]) == ["é"]
+  expect boundaries(Alphabet("abé"), Range.all(), 2, ["b", "é"]) == ["é"]
+}
+
 test "samples outside the alphabet are still told apart" {
   expect in_lowercase(4, ["josé/c", "josé/g", "josê", "josë1"]) == ["josé/e", "josê", "josë"]
 }
@@ -42,6 +54,10 @@ test "samples never cost a piece, and are shared out equally" (seed: u64) {
     pieces = split(case.scheme.alphabet(), range, wanted, samples)
     available = case.keys_inside(found => found.size >= wanted).size
     expect min(wanted, available + 1) <= pieces.size <= wanted
+
+    for piece in pieces {
+      expect piece.has(piece.low) or piece.high == case.low == case.high
+    }
 
     inside = Set.of(samples.filter(key => key == case.low or case.is_inside(key)))
       .keys()

@@ -27,6 +27,12 @@ test "boundaries are no longer than evenness needs" {
   expect in_decimal("logs/1", "logs/2", 4) == ["logs/125", "logs/15", "logs/175"]
 }
 
+test "rounding doesn't carry a boundary past a twentieth of a piece" {
+  // "22" would be 0.05003 of a piece from its place, and "19" would be 0.050007.
+  expect in_decimal("1", "35264", 2) == ["23"]
+  expect in_decimal("100099", "383999", 3) == ["195", "29"]
+}
+
 test "a folder's range is split, though its slash isn't in the alphabet" {
   expect in_decimal("logs/", "logs0", 4) == ["logs/25", "logs/5", "logs/75"]
   expect in_decimal("logs/6", "logs0", 2) == ["logs/8"]
@@ -92,6 +98,20 @@ test "a boundary is near its place, and no shorter key is about as near" (seed: 
         }
       }
     }
+  }
+}
+
+test "long bounds over a large alphabet are divided evenly too" (seed: u64) {
+  var rng = random.new(seed)
+  case = model.random_large_case(edit rng)
+  pieces = rng.between(2, 12)
+  keys = boundaries(case.scheme.alphabet(), Range(case.low, case.high), pieces)
+  expect keys.all(key => case.is_inside(key) and case.spells(key))
+  if case.share_before(case.low) is none { return }
+
+  expect keys.size == pieces - 1
+  for index, key in keys {
+    expect pieces_off(case, key, index + 1, pieces) <= 1.0 / 20.0 + 1e-9
   }
 }
 
