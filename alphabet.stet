@@ -2,6 +2,8 @@
 //
 // Characters are ordered by their code points, which in UTF-8 is the same as byte order.
 
+import ./codes { code_at, first_char, is_tail, length }
+
 // One for each code point.
 internal const max_radix = 0x11_0000
 
@@ -11,11 +13,14 @@ internal type Radix = Int where 1 <= it <= max_radix
 internal type Digit = Int where 0 <= it <= max_radix
 
 pub type Alphabet { positions: List<Position>, rest: Position? }
+  claim if @rest is some(position) { position.chars.size >= 2 }
 
 // `chars` is sorted, with no repeats. `ascii_below[c]` counts those that are less than c, so that
 // ASCII needs no search.
-internal type Position { chars: List<Char>, ascii_below: [u8; 129] }
+internal type Position { internal readonly chars: List<Char>, ascii_below: [u8; 129] }
   where 1 <= chars.size <= max_radix
+  claim is_increasing(@chars)
+  claim every code in 0..129 { @ascii_below[code] == rank(@chars, code) }
 
 pub type AlphabetError = empty_position(Int) | too_few_to_repeat
 
@@ -31,14 +36,27 @@ AlphabetError is Shown {
 // An alphabet for keys of any length, with the same characters at every position. The characters
 // may come in any order, and more than once.
 pub fn Alphabet.new(chars: Str) -> Alphabet fails AlphabetError {
+  claim if succeeds {
+    every index: Size { has_just(result.chars_at(index), chars) }
+  }
+
   Alphabet.by_position([], rest: chars)
 }
 
 // An alphabet with its own characters for each of the first positions, and `rest` for all the later
 // ones. Without `rest`, keys are no longer than `positions`.
 pub fn Alphabet.by_position(positions: [Str], rest: Str? = none) -> Alphabet fails AlphabetError {
+  claim if succeeds {
+    every index: Size {
+      has_just(result.chars_at(index), positions.get(index) else rest else "")
+    }
+  }
+
   var alphabet = Alphabet { positions: [], rest: none }
   for index, chars in positions {
+    invariant alphabet.rest is none and alphabet.positions.size == index
+    invariant every at in 0..index { has_just(alphabet.positions[at].chars, positions[at]) }
+
     position = Position.from_chars(chars) else fail :empty_position(index)
     alphabet.positions.push(position)
   }
@@ -53,8 +71,47 @@ pub fn Alphabet.by_position(positions: [Str], rest: Str? = none) -> Alphabet fai
   alphabet
 }
 
+// A position's characters in order. There are none past the end of the alphabet's longest key.
+pub spec fn Alphabet.chars_at(self, index: Int) -> [Char] {
+  opaque
+
+  claim is_increasing(result) and result.size <= max_radix
+
+  if 0 <= index < @positions.size { return @positions[index].chars }
+  if @rest is some(position) { position.chars } else { [] }
+}
+
+// Whether a list has all of a text's characters, and no others.
+pub spec fn has_just(chars: [Char], text: Str) -> Bool {
+  (every char in chars { text.char_list().has(char) })
+    and every char in text.char_list() { chars.has(char) }
+}
+
+pub spec fn has_code(chars: [Char], code: Int) -> Bool {
+  any char in chars { Int(char) == code }
+}
+
+// The digit that a code point stands for, which is the number of characters before it.
+pub spec fn rank(chars: [Char], code: Int) -> Int {
+  opaque
+
+  claim 0 <= result <= chars.size
+  claim if code <= 0 { result == 0 }
+
+  chars.count(char => Int(char) < code)
+}
+
+pub spec fn is_increasing(chars: [Char]) -> Bool {
+  every j in 0..chars.size {
+    every i in 0..j { chars[i] < chars[j] }
+  }
+}
+
 // Returns none past the end of the alphabet's longest key. The index counts characters, not bytes.
 internal inline fn Alphabet.position(self, index: Int) -> read Position? {
+  claim if result is some(position) { position.chars == @chars_at(index) }
+  claim if result is none { @chars_at(index).size == 0 }
+
   if @positions.get(index) is some(position) { return position }
   try @rest
 }
@@ -87,13 +144,20 @@ internal fn Alphabet.key_after(self, key: Str, kept: Size) -> Text? {
 }
 
 fn Position.from_chars(text: Str) -> Position? {
+  claim if result is some(position) { has_just(position.chars, text) }
+
   var chars = text.char_list()
   chars.sort()
   chars.dedup()
   if chars.is_empty() { return none }
+  prove is_increasing(chars)
+  proof codes_outrun_indexes(chars)
 
   var ascii_below = [u8(0); 129]
   for code in 0..129 {
+    invariant every below in 0..code { ascii_below[below] == rank(chars, below) }
+
+    proof rank_splits(chars, code)
     ascii_below[code] = u8(chars.partition_point(char => Int(char) < code))
   }
 
@@ -108,9 +172,19 @@ internal fn Position.char(self, digit: Int) -> Char {
   @chars[digit]
 }
 
-fn Position.count_below(self, char: Char) -> Digit { @chars.partition_point(other => other < char) }
+fn Position.count_below(self, char: Char) -> Digit {
+  claim result == rank(@chars, Int(char))
 
-fn Position.has(self, char: Char) -> Bool { @chars.get(@count_below(char)) == char }
+  proof rank_splits(@chars, Int(char))
+  @chars.partition_point(other => other < char)
+}
+
+fn Position.has(self, char: Char) -> Bool {
+  claim result == has_code(@chars, Int(char))
+
+  proof rank_splits(@chars, Int(char))
+  @chars.get(@count_below(char)) == char
+}
 
 fn Position.char_after(self, char: Char) -> Char? {
   try @chars.get(@chars.partition_point(other => other <= char))
@@ -121,27 +195,91 @@ fn Position.char_after(self, char: Char) -> Char? {
 // A character that its position doesn't have is rounded up to the next one that it does, and the
 // rest of the key is dropped. That way a later key never reads as a smaller fraction.
 internal type DigitReader { key: [u8], at: Size }
+  claim @at <= @key.size and is_utf8(@key[@at..])
 
 // Starts at a byte offset, which has to be between two characters.
 internal fn DigitReader.new(key: Str, at: Size) -> DigitReader {
+  proved require key.is_boundary(at)
+  claim result.unread() == key[at..]
+
   DigitReader { key: key.bytes, at }
 }
 
+internal spec fn DigitReader.unread(self) -> [u8] { @key[@at..] }
+
 // Whether only zeros are left because the key has been used up.
-internal fn DigitReader.is_done(self) -> Bool { @at >= @key.size }
+internal fn DigitReader.is_done(self) -> Bool {
+  claim result == (@unread().size == 0)
+
+  @at >= @key.size
+}
 
 internal inline fn DigitReader.next(edit self, position: Position) -> Digit {
+  claim result == rank(position.chars, code_at((old self).unread(), 0))
+  claim @unread() == after_digit((old self).unread(), position.chars)
+
   byte = @key.get(@at) else return 0
+  proof first_char(@unread())
   if byte >= 128 { return @next_beyond_ascii(position) }
 
+  proof rank_steps(position.chars, byte, Int(byte) + 1)
   digit = position.ascii_below[byte]
   @at = if position.ascii_below[byte + 1] > digit { @at + 1 } else { @key.size }
   digit
 }
 
 fn DigitReader.next_beyond_ascii(edit self, position: Position) -> Digit {
+  proved require @at < @key.size
+  claim result == rank(position.chars, code_at((old self).unread(), 0))
+  claim @unread() == after_digit((old self).unread(), position.chars)
+
+  proof first_char(@unread())
   (char, size) = @key.decode_char(@at) else panic("a key is read from between two characters")
+  prove Int(char) == code_at(@unread(), 0)
+  proof rank_splits(position.chars, Int(char))
   digit = position.count_below(char)
   @at = if position.chars.get(digit) == char { @at + size } else { @key.size }
   digit
+}
+
+// What's left to read after one more digit.
+internal spec fn after_digit(unread: [u8], chars: [Char]) -> [u8] {
+  if unread.size > 0 and has_code(chars, code_at(unread, 0)) {
+    unread[min(utf8_width(unread[0]), unread.size)..]
+  } else {
+    []
+  }
+}
+
+// The characters before a code point's rank are just those that are less than it.
+internal proof fn rank_splits(chars: [Char], code: Int) {
+  require is_increasing(chars)
+  decreases chars.size
+  claim every index, char in chars { (Int(char) < code) == (index < rank(chars, code)) }
+
+  unfold rank(chars, code)
+  if chars.size > 0 {
+    rank_splits(chars[..chars.size - 1], code)
+    unfold rank(chars[..chars.size - 1], code)
+  }
+}
+
+// A later code point never has a smaller digit, and each character has a digit of its own.
+internal proof fn rank_steps(chars: [Char], earlier: Int, later: Int) {
+  require is_increasing(chars), earlier < later
+  claim rank(chars, earlier) <= rank(chars, later)
+  claim if has_code(chars, earlier) { rank(chars, earlier) < rank(chars, later) }
+  claim if later == earlier + 1 and not has_code(chars, earlier) {
+    rank(chars, earlier) == rank(chars, later)
+  }
+
+  rank_splits(chars, earlier)
+  rank_splits(chars, later)
+  if rank(chars, later) < chars.size { prove Int(chars[rank(chars, later)]) >= later }
+  if rank(chars, earlier) < chars.size { prove Int(chars[rank(chars, earlier)]) >= earlier }
+}
+
+proof fn codes_outrun_indexes(chars: [Char]) {
+  require is_increasing(chars)
+  claim every index in 0..chars.size { index <= Int(chars[index]) }
 }

@@ -1,0 +1,139 @@
+// Keys as the proofs see them: a code point at each position. The lemmas tie that view to the bytes
+// that the code reads and compares.
+
+// The code point at a position. Past the key's end it's -1, which is before every character.
+pub spec fn code_at(key: [u8], index: Int) -> Int {
+  opaque
+
+  claim (result >= 0) == (0 <= index < length(key)) and -1 <= result < 0x11_0000
+
+  proof codes_are_in_range(key)
+
+  if 0 <= index < length(key) { utf8_chars(key)[index] } else { -1 }
+}
+
+// The number of characters.
+pub spec fn length(key: [u8]) -> Int { utf8_chars(key).size }
+
+// Whether two keys are the same in their first `count` positions.
+pub spec fn agree(a: [u8], b: [u8], count: Int) -> Bool {
+  every index in 0..count { code_at(a, index) == code_at(b, index) }
+}
+
+// The first position at which two keys differ, or their length if they're equal.
+internal spec fn fork(a: [u8], b: [u8]) -> Int {
+  opaque
+
+  claim 0 <= result <= min(length(a), length(b)) and agree(a, b, result)
+  claim code_at(a, result) != code_at(b, result) or result == length(a) == length(b)
+
+  fork_from(a, b, 0)
+}
+
+spec fn fork_from(a: [u8], b: [u8], index: Int) -> Int {
+  require 0 <= index <= min(length(a), length(b))
+  decreases length(a) - index
+  claim index <= result <= min(length(a), length(b))
+  claim every at in index..result { code_at(a, at) == code_at(b, at) }
+  claim code_at(a, result) != code_at(b, result) or result == length(a) == length(b)
+
+  if index < length(a) and code_at(a, index) == code_at(b, index) {
+    fork_from(a, b, index + 1)
+  } else {
+    index
+  }
+}
+
+// Byte order is the order of the characters at which two keys first differ.
+internal proof fn order_of(a: [u8], b: [u8]) {
+  require is_utf8(a), is_utf8(b)
+  claim (a < b) == (code_at(a, fork(a, b)) < code_at(b, fork(a, b)))
+  claim (a == b) == (code_at(a, fork(a, b)) == code_at(b, fork(a, b)))
+
+  order_at(a, b, fork(a, b))
+  order_at(b, a, fork(a, b))
+}
+
+internal proof fn order_at(a: [u8], b: [u8], index: Int) {
+  require is_utf8(a), is_utf8(b), index >= 0, agree(a, b, index)
+  decreases a.size
+  claim if code_at(a, index) < code_at(b, index) { a < b }
+  claim if code_at(a, index) == code_at(b, index) == -1 { a == b }
+
+  if a.size == 0 or b.size == 0 {
+    if a.size > 0 { first_char(a) }
+    if b.size > 0 { first_char(b) }
+    prove code_at(a, 0) == -1 or code_at(b, 0) == -1
+    return
+  }
+
+  first_char(a)
+  first_char(b)
+  first_chars_in_order(a, b)
+  if index > 0 {
+    prove code_at(a, 0) == code_at(b, 0)
+    width = utf8_width(a[0])
+    prove every at in 0..index - 1 { code_at(a[width..], at) == code_at(b[width..], at) } by {
+      prove code_at(a, at + 1) == code_at(b, at + 1)
+    }
+
+    order_at(a[width..], b[width..], index - 1)
+    less_past(a, b, width)
+    prove a == a[..width] + a[width..] and b == b[..width] + b[width..]
+  }
+}
+
+internal proof fn first_char(key: [u8]) {
+  require is_utf8(key), key.size > 0
+
+  spec rest = key[utf8_width(key[0])..]
+  claim utf8_whole(key, 0) and utf8_width(key[0]) <= key.size and is_utf8(rest)
+  claim code_at(key, 0) == utf8_point(key, 0) and length(key) == 1 + length(rest)
+  claim every index in 0..length(key) { code_at(rest, index) == code_at(key, index + 1) }
+
+  utf8_rest(key)
+  prove utf8_chars(key) == [utf8_point(key, 0)] + utf8_chars(rest)
+}
+
+proof fn first_chars_in_order(a: [u8], b: [u8]) {
+  require a.size > 0, b.size > 0, utf8_whole(a, 0), utf8_whole(b, 0)
+  claim if utf8_point(a, 0) < utf8_point(b, 0) { a < b }
+  claim if utf8_point(a, 0) == utf8_point(b, 0) { a[..utf8_width(a[0])] == b[..utf8_width(b[0])] }
+
+  less_past(a, b, 0)
+  if a[0] == b[0] and a[0] >= 128 {
+    less_past(a, b, 1)
+    if a[1] == b[1] and a[0] >= 224 {
+      less_past(a, b, 2)
+      if a[2] == b[2] and a[0] >= 240 { less_past(a, b, 3) }
+    }
+  }
+}
+
+proof fn codes_are_in_range(key: [u8]) {
+  decreases key.size
+  claim every code in utf8_chars(key) { 0 <= code < 0x11_0000 }
+
+  if key.size > 0 and utf8_whole(key, 0) { codes_are_in_range(key[utf8_width(key[0])..]) }
+}
+
+// Whether `rest` is what's left of a key from a position on.
+internal spec fn is_tail(rest: [u8], key: [u8], from: Int) -> Bool {
+  from >= 0
+    and length(key) == from + length(rest)
+    and every index in from..length(key) { code_at(key, index) == code_at(rest, index - from) }
+}
+
+internal proof fn cut_between_chars(key: [u8], at: Int) {
+  require is_utf8(key), key.is_boundary(at)
+  claim is_utf8(key[..at]) and is_utf8(key[at..])
+  claim agree(key[..at], key, length(key[..at])) and is_tail(key[at..], key, length(key[..at]))
+
+  utf8_chars_cut(key, at)
+  prove every index in 0..length(key[..at]) {
+    code_at(key[..at], index) == code_at(key, index)
+  } by {
+    unfold code_at(key[..at], index)
+    unfold code_at(key, index)
+  }
+}
