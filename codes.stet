@@ -21,7 +21,7 @@ pub spec fn agree(a: [u8], b: [u8], count: Int) -> Bool {
 }
 
 // The first position at which two keys differ, or their length if they're equal.
-internal spec fn fork(a: [u8], b: [u8]) -> Int {
+pub spec fn fork(a: [u8], b: [u8]) -> Int {
   opaque
 
   claim 0 <= result <= min(length(a), length(b)) and agree(a, b, result)
@@ -95,7 +95,7 @@ internal proof fn first_char(key: [u8]) {
   prove utf8_chars(key) == [utf8_point(key, 0)] + utf8_chars(rest)
 }
 
-proof fn first_chars_in_order(a: [u8], b: [u8]) {
+internal proof fn first_chars_in_order(a: [u8], b: [u8]) {
   require a.size > 0, b.size > 0, utf8_whole(a, 0), utf8_whole(b, 0)
   claim if utf8_point(a, 0) < utf8_point(b, 0) { a < b }
   claim if utf8_point(a, 0) == utf8_point(b, 0) { a[..utf8_width(a[0])] == b[..utf8_width(b[0])] }
@@ -135,5 +135,58 @@ internal proof fn cut_between_chars(key: [u8], at: Int) {
   } by {
     unfold code_at(key[..at], index)
     unfold code_at(key, index)
+  }
+}
+
+// The character that starts at a byte offset, if there is one.
+internal proof fn char_at_offset(key: [u8], at: Int) {
+  require is_utf8(key), key.is_boundary(at)
+
+  spec index = length(key[..at])
+  claim agree(key[..at], key, index) and (at < key.size) == (index < length(key))
+  claim if at < key.size {
+    end = at + utf8_width(key[at])
+    utf8_whole(key, at)
+      and code_at(key, index) == utf8_point(key, at)
+      and key.is_boundary(end)
+      and length(key[..end]) == index + 1
+      and (end == key.size) == (length(key) == index + 1)
+  }
+
+  cut_between_chars(key, at)
+  if at < key.size {
+    first_char(key[at..])
+    width = utf8_width(key[at])
+    prove key[at..][width..] == key[at + width..]
+    prove key.is_boundary(at + width)
+    cut_between_chars(key, at + width)
+    if at + width < key.size { first_char(key[at + width..]) }
+    prove code_at(key, index) == code_at(key[at..], 0)
+  }
+}
+
+// A key starts with another's bytes just if it starts with its characters.
+internal proof fn starts_with_chars(key: [u8], prefix: [u8]) {
+  require is_utf8(key), is_utf8(prefix)
+  decreases prefix.size
+  claim key.starts_with(prefix) == agree(prefix, key, length(prefix))
+  claim if key.starts_with(prefix) { key.is_boundary(prefix.size) }
+
+  if key.starts_with(prefix) {
+    utf8_match(key, prefix, 0)
+    cut_between_chars(key, prefix.size)
+  } else if agree(prefix, key, length(prefix)) {
+    first_char(prefix)
+    prove code_at(key, 0) == code_at(prefix, 0)
+    first_char(key)
+    first_chars_in_order(prefix, key)
+    width = utf8_width(prefix[0])
+    prove every at in 0..length(prefix) - 1 {
+      code_at(prefix[width..], at) == code_at(key[width..], at)
+    } by {
+      prove code_at(prefix, at + 1) == code_at(key, at + 1)
+    }
+
+    starts_with_chars(key[width..], prefix[width..])
   }
 }

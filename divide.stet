@@ -2,8 +2,9 @@
 
 import ./alphabet { Alphabet, Digit }
 import ./midpoint { key_between }
+import ./prefix { shared_prefix }
 import ./range { Range, is_before }
-import ./ruler { Ruler, max_resolution, shared_prefix }
+import ./ruler { Ruler, max_resolution }
 
 pub type PieceCount = Int where it >= 1
 

@@ -6,6 +6,7 @@
 // count of steps from it, which fits in a word.
 
 import ./alphabet { Alphabet, Digit, DigitReader, Position }
+import ./prefix { range_prefix }
 
 // One more digit of the largest radix, which is under 2^21, still leaves this inside an Int.
 internal const max_resolution = 1 << 41
@@ -53,22 +54,6 @@ internal fn Ruler.new(alphabet: Alphabet, low: Str, high: Str?, resolution: Reso
   }
 
   Ruler { prefix, start, low_digits, width }
-}
-
-// What the bounds share, and one more character in a range like "logs/" to "logs0". That's the
-// usual way to name a folder's keys, and the slash is seldom in the alphabet.
-fn range_prefix(low: Str, high: Str?) -> Str {
-  end = high else return ""
-  shared = shared_prefix(low, end)
-  (low_char, low_size) = low.bytes.decode_char(shared.size) else return shared
-  (high_char, high_size) = end.bytes.decode_char(shared.size) else return shared
-  is_next = Int(high_char) == Int(low_char) + 1 and end.size == shared.size + high_size
-  if is_next { low[..shared.size + low_size] } else { shared }
-}
-
-// The longest run of whole characters that both keys start with.
-internal fn shared_prefix(a: Str, b: Str) -> Str {
-  a.first_bytes(a.bytes.common_prefix(b.bytes).size)
 }
 
 // Subtracts the low bound from a key, which has to be in the ruler's range.

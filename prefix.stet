@@ -1,0 +1,88 @@
+// The start that all of a range's keys share. It's kept as it is, so it needn't be in the alphabet.
+
+import ./codes {
+  agree, char_at_offset, code_at, first_chars_in_order, fork, length, order_at, order_of,
+}
+import ./range { is_before }
+
+// The number of characters that the bounds share, and one more in a range like "logs/" to "logs0".
+pub spec fn prefix_length(low: Str, high: Str?) -> Int {
+  opaque
+
+  claim 0 <= result <= length(low)
+
+  end = high else return 0
+  at = fork(low, end)
+  is_folder =
+    at < length(low) and length(end) == at + 1 and code_at(end, at) == code_at(low, at) + 1
+  if is_folder { at + 1 } else { at }
+}
+
+// What the bounds share, and one more character in a range like "logs/" to "logs0". That's the
+// usual way to name a folder's keys, and the slash is seldom in the alphabet.
+internal fn range_prefix(low: Str, high: Str?) -> Str {
+  claim low.is_boundary(result.size) and result == low[..result.size]
+  claim length(result) == prefix_length(low, high)
+
+  proof unfold prefix_length(low, high)
+  end = high else return ""
+  shared = shared_prefix(low, end)
+  proof char_at_offset(low, shared.size)
+  proof char_at_offset(end, shared.size)
+  (low_char, low_size) = low.bytes.decode_char(shared.size) else return shared
+  (high_char, high_size) = end.bytes.decode_char(shared.size) else return shared
+  prove Int(low_char) == code_at(low, length(shared))
+  prove Int(high_char) == code_at(end, length(shared))
+  is_next = Int(high_char) == Int(low_char) + 1 and end.size == shared.size + high_size
+  if is_next { low[..shared.size + low_size] } else { shared }
+}
+
+// The longest run of whole characters that both keys start with.
+internal fn shared_prefix(a: Str, b: Str) -> Str {
+  claim a.is_boundary(result.size) and result == a[..result.size]
+  claim b.is_boundary(result.size) and result == b[..result.size]
+  claim length(result) == fork(a, b)
+
+  same = a.bytes.common_prefix(b.bytes).size
+  shared = a.first_bytes(same)
+  proof fork_in_bytes(a, b, same, shared.size)
+  shared
+}
+
+// Two keys fork at the character that has their first different byte.
+proof fn fork_in_bytes(a: Str, b: Str, same: Int, at: Int) {
+  require 0 <= at <= same <= min(a.size, b.size), a.bytes[..same] == b.bytes[..same]
+  require same == min(a.size, b.size) or a[same] != b[same]
+  require a.is_boundary(at), every later in at + 1..same + 1 { not a.is_boundary(later) }
+  claim b.is_boundary(at) and length(a.bytes[..at]) == fork(a, b)
+
+  prove a.bytes[..at] == b.bytes[..at]
+
+  char_at_offset(a, at)
+  prove b.is_boundary(at)
+  char_at_offset(b, at)
+  spec count = length(a.bytes[..at])
+  prove agree(a, b, count)
+  if at < min(a.size, b.size) {
+    first_chars_in_order(a.bytes[at..], b.bytes[at..])
+    prove same < at + utf8_width(a[at])
+    prove code_at(a, count) != code_at(b, count)
+  }
+}
+
+// Every key in a range has its prefix. If the high bound doesn't, it's after every key that does.
+internal proof fn prefix_is_shared(low: Str, high: Str?, key: Str) {
+  require if high is some(end) { low <= end }
+
+  spec start = prefix_length(low, high)
+  claim if low <= key and is_before(key, high) { agree(low, key, start) }
+  claim if agree(low, key, start) and high is some(end) { agree(low, end, start) or key < end }
+
+  unfold prefix_length(low, high)
+  if high is some(end) {
+    order_of(low, end)
+    order_of(low, key)
+    order_of(key, end)
+    if agree(low, key, fork(low, end)) { order_at(key, end, fork(low, end)) }
+  }
+}
