@@ -76,10 +76,14 @@ pub spec fn Alphabet.chars_at(self, index: Int) -> [Char] {
   opaque
 
   claim is_increasing(result) and result.size <= max_radix
+  claim if index >= @listed() { result.size != 1 }
 
   if 0 <= index < @positions.size { return @positions[index].chars }
   if @rest is some(position) { position.chars } else { [] }
 }
+
+// The number of positions that have their own characters.
+pub spec fn Alphabet.listed(self) -> Int { @positions.size }
 
 // Whether a list has all of a text's characters, and no others.
 pub spec fn has_just(chars: [Char], text: Str) -> Bool {

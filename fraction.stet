@@ -2,7 +2,10 @@
 // position `start` on. These definitions use whole numbers of any size, and are never run.
 
 import ./alphabet { Alphabet, after_digit, has_code, rank, rank_steps }
-import ./codes { agree, code_at, first_char, fork, is_tail, length, order_at, order_of }
+import ./codes {
+  agree, code_at, cut_between_chars, first_char, is_tail, length, order_at, starts_with_chars,
+}
+import ./prefix { prefix_is_shared, prefix_length }
 
 pub spec fn radix_at(alphabet: Alphabet, index: Int) -> Int { alphabet.chars_at(index).size }
 
@@ -111,6 +114,16 @@ internal spec fn is_unread(
   if spells(alphabet, key, start, index) { is_tail(unread, key, index) } else { unread.size == 0 }
 }
 
+internal proof fn starts_reading(alphabet: Alphabet, key: Str, prefix: Str) {
+  require key.starts_with(prefix)
+  claim key.is_boundary(prefix.size)
+  claim is_unread(alphabet, key.bytes[prefix.size..], key, length(prefix), length(prefix))
+
+  starts_with_chars(key, prefix)
+  cut_between_chars(key, prefix.size)
+  unfold is_unread(alphabet, key.bytes[prefix.size..], key, length(prefix), length(prefix))
+}
+
 // A DigitReader's digits are the key's.
 internal proof fn reads_digit(alphabet: Alphabet, unread: [u8], key: [u8], start: Int, index: Int) {
   require is_utf8(unread), 0 <= start <= index, is_unread(alphabet, unread, key, start, index)
@@ -124,4 +137,82 @@ internal proof fn reads_digit(alphabet: Alphabet, unread: [u8], key: [u8], start
   unfold digit_at(alphabet, key, start, index)
   if unread.size > 0 { first_char(unread) }
   if spells(alphabet, key, start, index) { prove code_at(key, index) == code_at(unread, 0) }
+}
+
+// A high bound's fraction. It's 1 if the bound is past every key with the range's prefix.
+pub spec fn high_value(alphabet: Alphabet, low: Str, high: Str?, end: Int) -> Int {
+  start = prefix_length(low, high)
+  if high is some(key) and agree(low, key, start) {
+    value(alphabet, key, start, end)
+  } else {
+    one(alphabet, start, end)
+  }
+}
+
+// The high bound's fraction less the low one's, with both cut off before position `end`.
+pub spec fn width_to(alphabet: Alphabet, low: Str, high: Str?, end: Int) -> Int {
+  high_value(alphabet, low, high, end) - value(alphabet, low, prefix_length(low, high), end)
+}
+
+// A key's fraction is between those of its range's bounds.
+internal proof fn value_is_in_range(alphabet: Alphabet, low: Str, high: Str?, key: Str, end: Int) {
+  spec start = prefix_length(low, high)
+
+  require low <= key, start <= end
+  require if high is some(bound) { key < bound or key == low == bound }
+
+  claim agree(low, key, start)
+  claim value(alphabet, low, start, end)
+    <= value(alphabet, key, start, end)
+    <= high_value(alphabet, low, high, end)
+    <= one(alphabet, start, end)
+
+  prefix_is_shared(low, high, key)
+  value_never_falls(alphabet, low, key, start, end)
+  value_is_at_most_one(alphabet, key, start, end)
+  if high is some(bound) and agree(low, bound, start) {
+    value_never_falls(alphabet, key, bound, start, end)
+    value_is_at_most_one(alphabet, bound, start, end)
+  }
+}
+
+// Whether the bounds are the same fraction when they're cut off at `end`, or anywhere later.
+pub spec fn is_flat_from(alphabet: Alphabet, low: Str, high: Str?, end: Int) -> Bool {
+  every more: Size { width_to(alphabet, low, high, end + more) == 0 }
+}
+
+// Bounds with no width between them can't gain any once their digits have been used up.
+internal proof fn stays_flat(alphabet: Alphabet, low: Str, high: Str?, high_key: Str, end: Int) {
+  spec start = prefix_length(low, high)
+
+  require start <= end, width_to(alphabet, low, high, end) == 0
+  require if high is some(key) and agree(low, key, start) { key == high_key }
+  require is_unread(alphabet, [], low, start, end), is_unread(alphabet, [], high_key, start, end)
+
+  claim is_flat_from(alphabet, low, high, end)
+
+  prove every more: Size { width_to(alphabet, low, high, end + more) == 0 } by {
+    only_zeros_left(alphabet, low, start, end, end + more)
+    only_zeros_left(alphabet, high_key, start, end, end + more)
+    one_splits(alphabet, start, end, end + more)
+  }
+}
+
+proof fn only_zeros_left(alphabet: Alphabet, key: [u8], start: Int, at: Int, end: Int) {
+  require 0 <= start <= at <= end, is_unread(alphabet, [], key, start, at)
+  decreases end - at
+  claim is_unread(alphabet, [], key, start, end)
+  claim value(alphabet, key, start, end) == value(alphabet, key, start, at) * one(alphabet, at, end)
+
+  if end == at { return }
+  only_zeros_left(alphabet, key, start, at, end - 1)
+  reads_digit(alphabet, [], key, start, end - 1)
+}
+
+internal proof fn one_splits(alphabet: Alphabet, start: Int, at: Int, end: Int) {
+  require start <= at <= end
+  decreases end - at
+  claim one(alphabet, start, end) == one(alphabet, start, at) * one(alphabet, at, end)
+
+  if end > at { one_splits(alphabet, start, at, end - 1) }
 }

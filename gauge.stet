@@ -1,28 +1,83 @@
 // Estimates how far a scan has come through a range.
 
 import ./alphabet { Alphabet }
+import ./fraction { is_flat_from, radix_at, value, value_is_in_range, value_never_falls, width_to }
+import ./prefix { prefix_length }
 import ./range { Range, is_before }
 import ./ruler { Ruler, max_resolution }
 
 // The bounds are subtracted once, here, so that each estimate only has to read its key.
 pub type Gauge { alphabet: Alphabet, pub readonly range: Range, ruler: Ruler }
+  claim @ruler.low == @range.low and @ruler.high == @range.high and @ruler.fits(@alphabet)
 
 pub fn Gauge.new(take alphabet: Alphabet, take range: Range) -> Gauge {
-  claim result.range == old range
+  claim result.range == old range and identical(result.alphabet, old alphabet)
+
+  // It reads enough digits to tell 2^41 steps apart, unless more digits would add nothing.
+  claim result.steps() >= 1 << 41
+    or radix_at(alphabet, result.depth()) == 0
+    or is_flat_from(alphabet, range.low, range.high, result.depth())
 
   ruler = Ruler(alphabet, range.low, range.high, max_resolution)
   Gauge { alphabet, range, ruler }
 }
 
+// The number of a key's characters that an estimate depends on.
+pub spec fn Gauge.depth(self) -> Int { @ruler.end() }
+
+// The number of steps from the low bound to the high one.
+pub spec fn Gauge.steps(self) -> Int { width_to(@alphabet, @range.low, @range.high, @depth()) }
+
+// The number of steps from the low bound to a key.
+pub spec fn Gauge.steps_to(self, key: Str) -> Int {
+  start = prefix_length(@range.low, @range.high)
+  value(@alphabet, key, start, @depth()) - value(@alphabet, @range.low, start, @depth())
+}
+
 // The share of the range that lies before a key, from 0 to 1. It never falls as the key advances.
 // A key just short of the high bound can read as 1, so use `Range.has` to tell when a scan is done.
 pub fn Gauge.progress(self, key: Str) -> F64 {
+  claim 0.0 <= result <= 1.0
   claim if not is_before(key, @range.high) { result == 1.0 }
   claim if key <= @range.low and is_before(key, @range.high) { result == 0.0 }
+  claim if @range.has(key) {
+    0 <= @steps_to(key) <= @steps() < 1 << 62
+      and result == if @steps() == 0 { 0.0 } else { F64(@steps_to(key)) / F64(@steps()) }
+  }
 
   if not is_before(key, @range.high) { return 1.0 }
+  proof if @range.low <= key {
+    value_is_in_range(@alphabet, @range.low, @range.high, key, @depth())
+  }
+
+  proof if @steps() > 0 { shares_keep_order(0, 0, @steps()) }
 
   // A range has no width if the alphabet can't tell its keys apart.
   if key <= @range.low or @ruler.width == 0 { return 0.0 }
-  F64(@ruler.mark_of(@alphabet, key)) / F64(@ruler.width)
+  mark = @ruler.mark_of(@alphabet, key)
+  proof shares_keep_order(mark, mark, @ruler.width)
+  F64(mark) / F64(@ruler.width)
+}
+
+// This holds for any two keys, whether or not they're in the range or the alphabet.
+pub proof fn progress_never_falls(gauge: Gauge, earlier: Str, later: Str) {
+  require earlier <= later
+  claim gauge.progress(earlier) <= gauge.progress(later)
+
+  (low, high) = (gauge.range.low, gauge.range.high)
+  if gauge.range.has(earlier) and gauge.range.has(later) {
+    value_is_in_range(gauge.alphabet, low, high, earlier, gauge.depth())
+    value_is_in_range(gauge.alphabet, low, high, later, gauge.depth())
+    value_never_falls(gauge.alphabet, earlier, later, prefix_length(low, high), gauge.depth())
+    if gauge.steps() > 0 {
+      shares_keep_order(gauge.steps_to(earlier), gauge.steps_to(later), gauge.steps())
+    }
+  }
+}
+
+// Rounding to floats can make two shares equal, but can't swap them.
+proof fn shares_keep_order(smaller: Int, larger: Int, whole: Int) {
+  require 0 <= smaller <= larger <= whole, 0 < whole < 1 << 62
+  claim 0.0 <= F64(smaller) / F64(whole) <= F64(larger) / F64(whole) <= 1.0
+  claim if smaller == 0 { F64(smaller) / F64(whole) == 0.0 }
 }

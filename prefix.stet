@@ -3,7 +3,7 @@
 import ./codes {
   agree, char_at_offset, code_at, first_chars_in_order, fork, length, order_at, order_of,
 }
-import ./range { is_before }
+import ./range { is_under }
 
 // The number of characters that the bounds share, and one more in a range like "logs/" to "logs0".
 pub spec fn prefix_length(low: Str, high: Str?) -> Int {
@@ -75,7 +75,7 @@ internal proof fn prefix_is_shared(low: Str, high: Str?, key: Str) {
   require if high is some(end) { low <= end }
 
   spec start = prefix_length(low, high)
-  claim if low <= key and is_before(key, high) { agree(low, key, start) }
+  claim if low <= key and is_under(key, high) { agree(low, key, start) }
   claim if agree(low, key, start) and high is some(end) { agree(low, end, start) or key < end }
 
   unfold prefix_length(low, high)

@@ -39,6 +39,9 @@ internal fn is_before(key: Str, high: Str?) -> Bool {
   if high is some(end) { key < end } else { true }
 }
 
+// The same for proofs, whose keys can be of any size.
+pub spec fn is_under(key: Str, high: Str?) -> Bool { not (high is some(end) and end <= key) }
+
 // Whether the keys are strictly increasing, and strictly between the range's bounds.
 internal fn Range.can_cut_at(self, keys: [Text]) -> Bool {
   claim result == @is_divided_by(keys)
