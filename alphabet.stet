@@ -171,7 +171,7 @@ fn Position.from_chars(text: Str) -> Position? {
 internal fn Position.radix(self) -> Radix { @chars.size }
 
 internal fn Position.char(self, digit: Int) -> Char {
-  require 0 <= digit < @radix()
+  proved require 0 <= digit < @radix()
 
   @chars[digit]
 }
@@ -281,6 +281,13 @@ internal proof fn rank_steps(chars: [Char], earlier: Int, later: Int) {
   rank_splits(chars, later)
   if rank(chars, later) < chars.size { prove Int(chars[rank(chars, later)]) >= later }
   if rank(chars, earlier) < chars.size { prove Int(chars[rank(chars, earlier)]) >= earlier }
+}
+
+internal proof fn rank_of_char(chars: [Char], digit: Int) {
+  require is_increasing(chars), 0 <= digit < chars.size
+  claim rank(chars, Int(chars[digit])) == digit and has_code(chars, Int(chars[digit]))
+
+  rank_splits(chars, Int(chars[digit]))
 }
 
 proof fn codes_outrun_indexes(chars: [Char]) {

@@ -190,3 +190,14 @@ internal proof fn starts_with_chars(key: [u8], prefix: [u8]) {
     starts_with_chars(key[width..], prefix[width..])
   }
 }
+
+// Adding a character to a key leaves its other characters as they were.
+internal proof fn push_code(key: [u8], char: Char) {
+  require is_utf8(key)
+
+  spec longer = key + utf8_of(Int(char))
+  claim is_utf8(longer) and length(longer) == length(key) + 1
+  claim agree(key, longer, length(key)) and code_at(longer, length(key)) == Int(char)
+
+  utf8_push(key, Int(char))
+}

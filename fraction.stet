@@ -216,3 +216,20 @@ internal proof fn one_splits(alphabet: Alphabet, start: Int, at: Int, end: Int) 
 
   if end > at { one_splits(alphabet, start, at, end - 1) }
 }
+
+internal proof fn one_is_positive(alphabet: Alphabet, start: Int, end: Int) {
+  require reaches(alphabet, start, end)
+  decreases end - start
+  claim one(alphabet, start, end) >= 1
+
+  if end > start { one_is_positive(alphabet, start, end - 1) }
+}
+
+// Past a key's end, its digits are zeros.
+internal proof fn value_past_the_end(alphabet: Alphabet, key: [u8], start: Int, at: Int, end: Int) {
+  require start <= at <= end, length(key) <= at
+  decreases end - at
+  claim value(alphabet, key, start, end) == value(alphabet, key, start, at) * one(alphabet, at, end)
+
+  if end > at { value_past_the_end(alphabet, key, start, at, end - 1) }
+}

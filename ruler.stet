@@ -5,11 +5,14 @@
 // to measure with. The low bound stays a list of digits, and every other key in the range is a
 // count of steps from it, which fits in a word.
 
-import ./alphabet { Alphabet, Digit, DigitReader, Position, max_radix }
-import ./codes { agree, cut_between_chars, length, starts_with_chars }
+part proofs/ruler
+
+import ./alphabet { Alphabet, Digit, DigitReader, Position, max_radix, rank_of_char }
+import ./codes { agree, code_at, cut_between_chars, length, push_code, starts_with_chars }
 import ./fraction {
-  digit_at, high_value, is_flat_from, is_unread, stays_flat, one, radix_at, reaches, reads_digit,
-  starts_reading, value, value_is_in_range, width_to,
+  digit_at, high_value, is_flat_from, one_is_positive, one_splits, spells, value_past_the_end,
+  is_unread, stays_flat, one, radix_at, reaches, reads_digit, starts_reading, value,
+  value_is_in_range, width_to,
 }
 import ./prefix { prefix_length, range_prefix }
 import ./range { is_under }
@@ -38,6 +41,25 @@ internal type Ruler {
 
 // The position after the last digit.
 internal spec fn Ruler.end(self) -> Int { @start + @low_digits.size }
+
+// The low bound's fraction, cut off before a position.
+internal spec fn Ruler.low_value(self, alphabet: Alphabet, end: Int) -> Int {
+  value(alphabet, @low, @start, end)
+}
+
+// Whether the last mark is the fraction 1.
+internal spec fn Ruler.ends_at_one(self, alphabet: Alphabet) -> Bool {
+  @low_value(alphabet, @end()) + @width == one(alphabet, @start, @end())
+}
+
+// Whether a key is the shortest spelling of some mark: the prefix, and then digits of which the
+// last isn't a zero.
+internal spec fn Ruler.is_plain(self, alphabet: Alphabet, key: [u8]) -> Bool {
+  agree(@low, key, @start)
+    and @start <= length(key) <= @end()
+    and spells(alphabet, key, @start, length(key))
+    and (length(key) == @start or digit_at(alphabet, key, @start, length(key) - 1) > 0)
+}
 
 // A key's fraction less the low bound's, in marks.
 internal spec fn Ruler.mark(self, alphabet: Alphabet, key: [u8]) -> Int {
@@ -180,34 +202,137 @@ internal fn Ruler.shortest_key(
   last: Int,
   edit digits: List<Digit>,
 ) -> Text? {
-  require 0 <= first <= last <= @width
+  proved require @fits(alphabet), 0 <= first <= last <= @width
+  claim if result is some(key) {
+    @is_plain(alphabet, key) and first <= @mark(alphabet, key) <= last
+  }
+
+  claim if result is none { last == @width and @ends_at_one(alphabet) }
+  claim if first == @width and @ends_at_one(alphabet) { result is none }
+
+  (size, steps) = @roundest_mark(alphabet, first, last)
+  spec stop = @start + size
+  spec number = @low_value(alphabet, stop) + steps
+  proof {
+    value_is_in_range(alphabet, @low, @high, @low, @end())
+    one_splits(alphabet, @start, stop, @end())
+    one_is_positive(alphabet, stop, @end())
+    scaling_keeps_order(number, one(alphabet, @start, stop), one(alphabet, stop, @end()))
+    leading_is_zero(alphabet, number, @start, stop)
+  }
+
+  if @add_to_low(alphabet, size, steps, edit digits) > 0 { return none }
+
+  key = @spell(alphabet, digits)
+  proof {
+    spells_number(alphabet, key, number, @start, stop, stop)
+    value_past_the_end(alphabet, key, @start, stop, @end())
+  }
+
+  key
+}
+
+// Of the marks from `first` to `last` that have the fewest digits, finds the middle one. Returns
+// that number of digits, and how many steps of the last of them the mark is from the low bound.
+inline fn Ruler.roundest_mark(self, alphabet: Alphabet, first: Int, last: Int) -> (Int, Int) {
+  proved require @fits(alphabet), 0 <= first <= last <= @width
+  spec base = @low_value(alphabet, @end())
+  claim 0 <= result.0 <= @low_digits.size and 0 <= result.1 <= last + @low_digits.size
+  claim {
+    stop = @start + result.0
+    number = @low_value(alphabet, stop) + result.1
+    base + first <= number * one(alphabet, stop, @end()) <= base + last
+      and (result.0 == 0 or number % radix_at(alphabet, stop - 1) != 0)
+  }
 
   // Drop the last digit for as long as some mark has a zero there. The marks that do are then
   // counted in the larger steps of the digit before.
   var size = @low_digits.size, from = first, to = last
   while size > 0 {
+    spec low = @low_value(alphabet, @start + size)
+    spec unit = one(alphabet, @start + size, @end())
+
+    invariant 0 <= size <= @low_digits.size and 0 <= from <= to <= last + @low_digits.size - size
+    invariant base + first <= (low + from) * unit and (low + to) * unit <= base + last
+
     radix = @position(alphabet, size - 1).radix()
     low_digit = @low_digits[size - 1]
     (coarse_from, coarse_to) = ((low_digit + from).ceil_div(radix), (low_digit + to) / radix)
+    proof drops_a_digit(self, alphabet, size, from, to)
     if coarse_from > coarse_to { break }
     (size, from, to) = (size - 1, coarse_from, coarse_to)
   }
 
-  // Add the mark to the low bound, from right to left.
+  middle = from + (to - from) / 2
+  proof {
+    low = @low_value(alphabet, @start + size)
+    scaling_keeps_order(low + from, low + middle, one(alphabet, @start + size, @end()))
+    scaling_keeps_order(low + middle, low + to, one(alphabet, @start + size, @end()))
+    if size > 0 { keeps_a_digit(self, alphabet, size, from, middle, to) }
+  }
+
+  (size, middle)
+}
+
+// Adds steps to the low bound's first `size` digits, from right to left. Returns the last carry.
+inline fn Ruler.add_to_low(
+  self,
+  alphabet: Alphabet,
+  size: Int,
+  steps: Int,
+  edit digits: List<Digit>,
+) -> Int {
+  proved require @fits(alphabet),
+    0 <= size <= @low_digits.size,
+    0 <= steps <= @width + @low_digits.size
+  spec stop = @start + size
+  spec number = @low_value(alphabet, stop) + steps
+  claim result == leading(alphabet, number, @start, stop) and digits.size == size
+  claim every index, digit in digits { digit == digit_of(alphabet, number, @start + index, stop) }
+
   digits.clear()
   digits.extend(@low_digits[..size])
-  var carry = from + (to - from) / 2
+  var carry = steps
   for index in reverse 0..size {
+    invariant digits.size == size and 0 <= carry <= steps + size - index
+    invariant @low_value(alphabet, @start + index) + carry
+      == leading(alphabet, number, @start + index, stop)
+    invariant every at in 0..index { digits[at] == @low_digits[at] }
+    invariant every at in index..size {
+      digits[at] == digit_of(alphabet, number, @start + at, stop)
+    }
+
     radix = @position(alphabet, index).radix()
     sum = digits[index] + carry
+    proof carries(@low_value(alphabet, @start + index), radix, sum)
     (carry, digits[index]) = if sum < radix { (0, sum) } else { (sum / radix, sum % radix) }
   }
 
-  if carry > 0 { return none }
+  carry
+}
+
+// The prefix, and then a character for each digit.
+inline fn Ruler.spell(self, alphabet: Alphabet, digits: [Digit]) -> Text {
+  proved require @fits(alphabet),
+    every index, digit in digits { digit < radix_at(alphabet, @start + index) }
+  claim length(result) == @start + digits.size and agree(@low, result, @start)
+  claim every index, digit in digits {
+    code_at(result, @start + index) == Int(alphabet.chars_at(@start + index)[digit])
+  }
 
   var key = ""
-  key.reserve(@prefix.size + size)
+  key.reserve(@prefix.size + digits.size)
   key.add(@prefix)
-  for index, digit in digits { key.push_char(@position(alphabet, index).char(digit)) }
+  for index, digit in digits {
+    invariant length(key) == @start + index and agree(@low, key, @start)
+    invariant every at in 0..index {
+      code_at(key, @start + at) == Int(alphabet.chars_at(@start + at)[digits[at]])
+    }
+
+    char = @position(alphabet, index).char(digit)
+    proof push_code(key, char)
+    key.push_char(char)
+  }
+
   key
 }

@@ -1,0 +1,127 @@
+// Lemmas about turning a mark into a key.
+
+part of ruler
+
+// A number whose last digit is before position `stop`, without its digits from position `at` on.
+spec fn leading(alphabet: Alphabet, number: Int, at: Int, stop: Int) -> Int {
+  decreases stop - at
+  claim if number >= 0 { result >= 0 }
+
+  if at >= stop {
+    number
+  } else {
+    leading(alphabet, number, at + 1, stop) / max(radix_at(alphabet, at), 1)
+  }
+}
+
+// That number's digit at a position.
+spec fn digit_of(alphabet: Alphabet, number: Int, at: Int, stop: Int) -> Int {
+  claim if number >= 0 and radix_at(alphabet, at) >= 1 { 0 <= result < radix_at(alphabet, at) }
+
+  leading(alphabet, number, at + 1, stop) % max(radix_at(alphabet, at), 1)
+}
+
+// A number carries out of its first digit just if it's 1 or more.
+proof fn leading_is_zero(alphabet: Alphabet, number: Int, at: Int, stop: Int) {
+  require number >= 0, reaches(alphabet, at, stop)
+  decreases stop - at
+
+  spec head = leading(alphabet, number, at, stop)
+  claim head * one(alphabet, at, stop) <= number < (head + 1) * one(alphabet, at, stop)
+  claim (head == 0) == (number < one(alphabet, at, stop))
+
+  if at == stop { return }
+  leading_is_zero(alphabet, number, at + 1, stop)
+  one_splits(alphabet, at, at + 1, stop)
+  radix = radix_at(alphabet, at)
+  unit = one(alphabet, at + 1, stop)
+  longer = leading(alphabet, number, at + 1, stop)
+  prove one(alphabet, at, at + 1) == radix
+  scaling_keeps_order(longer / radix * radix, longer, unit)
+  scaling_keeps_order(longer + 1, (longer / radix + 1) * radix, unit)
+}
+
+// A key that has a number's digits stands for that number.
+proof fn spells_number(
+  alphabet: Alphabet,
+  key: [u8],
+  number: Int,
+  start: Int,
+  end: Int,
+  stop: Int,
+) {
+  require number >= 0, reaches(alphabet, start, stop), start <= end <= stop
+  require leading(alphabet, number, start, stop) == 0
+  require every at in start..stop {
+    code_at(key, at) == Int(alphabet.chars_at(at)[digit_of(alphabet, number, at, stop)])
+  }
+
+  decreases end - start
+  claim spells(alphabet, key, start, end)
+  claim value(alphabet, key, start, end) == leading(alphabet, number, end, stop)
+  claim end == start
+    or digit_at(alphabet, key, start, end - 1) == digit_of(alphabet, number, end - 1, stop)
+
+  if end == start { return }
+  last = end - 1
+  spells_number(alphabet, key, number, start, last, stop)
+  chars = alphabet.chars_at(last)
+  rank_of_char(chars, digit_of(alphabet, number, last, stop))
+  unfold digit_at(alphabet, key, start, last)
+}
+
+proof fn carries(leading_digits: Int, radix: Int, sum: Int) {
+  require leading_digits >= 0, radix >= 1, sum >= 0
+  claim (leading_digits * radix + sum) / radix == leading_digits + sum / radix
+  claim (leading_digits * radix + sum) % radix == sum % radix
+}
+
+// Marks that are counted in the larger steps of the digit before are still among the first ones.
+proof fn drops_a_digit(ruler: Ruler, alphabet: Alphabet, size: Int, from: Int, to: Int) {
+  require ruler.fits(alphabet), 0 < size <= ruler.low_digits.size, 0 <= from <= to
+
+  spec at = ruler.start + size
+  spec radix = radix_at(alphabet, at - 1)
+  spec digit = ruler.low_digits[size - 1]
+  spec fine = one(alphabet, at, ruler.end())
+  spec coarse = one(alphabet, at - 1, ruler.end())
+  claim radix >= 1 and (digit + to) / radix <= to + 1
+  claim (ruler.low_value(alphabet, at) + from) * fine
+    <= (ruler.low_value(alphabet, at - 1) + (digit + from).ceil_div(radix)) * coarse
+  claim (ruler.low_value(alphabet, at - 1) + (digit + to) / radix) * coarse
+    <= (ruler.low_value(alphabet, at) + to) * fine
+
+  one_splits(alphabet, at - 1, at, ruler.end())
+  prove one(alphabet, at - 1, at) == radix
+  head = ruler.low_value(alphabet, at - 1)
+  prove ruler.low_value(alphabet, at) == head * radix + digit
+  scaling_keeps_order(
+    head * radix + digit + from,
+    (head + (digit + from).ceil_div(radix)) * radix,
+    fine,
+  )
+  scaling_keeps_order((head + (digit + to) / radix) * radix, head * radix + digit + to, fine)
+}
+
+// If no mark can drop its last digit, the chosen one doesn't end in a zero.
+proof fn keeps_a_digit(
+  ruler: Ruler,
+  alphabet: Alphabet,
+  size: Int,
+  from: Int,
+  chosen: Int,
+  to: Int,
+) {
+  require ruler.fits(alphabet), 0 < size <= ruler.low_digits.size, 0 <= from <= chosen <= to
+
+  spec at = ruler.start + size
+  spec radix = radix_at(alphabet, at - 1)
+  spec digit = ruler.low_digits[size - 1]
+
+  require (digit + from).ceil_div(radix) > (digit + to) / radix
+
+  claim (ruler.low_value(alphabet, at) + chosen) % radix != 0
+
+  carries(ruler.low_value(alphabet, at - 1), radix, digit + chosen)
+  prove (digit + chosen) % radix != 0
+}
