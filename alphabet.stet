@@ -2,7 +2,11 @@
 //
 // Characters are ordered by their code points, which in UTF-8 is the same as byte order.
 
-import ./codes { code_at, first_char, is_tail, length }
+part proofs/alphabet
+
+import ./codes {
+  agree, code_at, codes_of_chars, first_char, fork, length, order_at, order_of, push_code,
+}
 
 // One for each code point.
 internal const max_radix = 0x11_0000
@@ -95,6 +99,11 @@ pub spec fn has_code(chars: [Char], code: Int) -> Bool {
   any char in chars { Int(char) == code }
 }
 
+// Whether a key has one of the alphabet's characters at each position from `start` up to `end`.
+pub spec fn spells(alphabet: Alphabet, key: [u8], start: Int, end: Int) -> Bool {
+  every index in start..end { has_code(alphabet.chars_at(index), code_at(key, index)) }
+}
+
 // The digit that a code point stands for, which is the number of characters before it.
 pub spec fn rank(chars: [Char], code: Int) -> Int {
   opaque
@@ -123,28 +132,63 @@ internal inline fn Alphabet.position(self, index: Int) -> read Position? {
 // The very next key in byte order that keeps this one's first `kept` characters, and is spelled in
 // the alphabet from there on. It finds the keys that fractions can't tell apart, like "1" and "10".
 internal fn Alphabet.key_after(self, key: Str, kept: Size) -> Text? {
+  proved require kept <= length(key)
+  claim if result is some(next) { @can_follow(key, kept, next) }
+  claim every other: Text {
+    if @can_follow(key, kept, other) { result is some(next) and next <= other }
+  }
+
   chars = key.char_list()
+  proof codes_of_chars(key)
   var spelled = kept
   while spelled < chars.size
       and @position(spelled) is some(position)
       and position.has(chars[spelled]) {
+    invariant kept <= spelled <= chars.size and spells(self, key, kept, spelled)
+
     spelled += 1
   }
 
+  prove not has_code(@chars_at(spelled), code_at(key, spelled))
   if spelled == chars.size and @position(spelled) is some(position) {
-    return "{key}{position.char(0)}"
+    longer = "{key}{position.char(0)}"
+    proof {
+      push_code(key, position.chars[0])
+      rises_least(self, key, kept, spelled, spelled, longer)
+    }
+
+    return longer
   }
 
   for index in reverse kept..min(spelled + 1, chars.size) {
+    invariant every at in index..spelled + 1 { not @can_rise(key, at) }
+
     position = @position(index) else continue
     later = position.char_after(chars[index]) else continue
     var next = ""
-    for char in chars[..index] { next.push_char(char) }
+    for at, char in chars[..index] {
+      invariant length(next) == at and agree(key, next, at)
+
+      proof push_code(next, char)
+      next.push_char(char)
+    }
+
+    proof push_code(next, later)
     next.push_char(later)
+    proof rises_least(self, key, kept, spelled, index, next)
     return next
   }
 
+  prove every other: Text { not @can_follow(key, kept, other) } by {
+    if @can_follow(key, kept, other) { rises_at_fork(self, key, kept, spelled, other) }
+  }
+
   none
+}
+
+// Whether `other` is after a key, keeps its first `kept` characters, and is spelled from there on.
+internal spec fn Alphabet.can_follow(self, key: Str, kept: Int, other: Str) -> Bool {
+  key < other and agree(key, other, kept) and spells(self, other, kept, length(other))
 }
 
 fn Position.from_chars(text: Str) -> Position? {
@@ -191,6 +235,9 @@ fn Position.has(self, char: Char) -> Bool {
 }
 
 fn Position.char_after(self, char: Char) -> Char? {
+  claim result == @chars.get(rank(@chars, Int(char) + 1))
+
+  proof rank_splits(@chars, Int(char) + 1)
   try @chars.get(@chars.partition_point(other => other <= char))
 }
 
@@ -253,44 +300,4 @@ internal spec fn after_digit(unread: [u8], chars: [Char]) -> [u8] {
   } else {
     []
   }
-}
-
-// The characters before a code point's rank are just those that are less than it.
-internal proof fn rank_splits(chars: [Char], code: Int) {
-  require is_increasing(chars)
-  decreases chars.size
-  claim every index, char in chars { (Int(char) < code) == (index < rank(chars, code)) }
-
-  unfold rank(chars, code)
-  if chars.size > 0 {
-    rank_splits(chars[..chars.size - 1], code)
-    unfold rank(chars[..chars.size - 1], code)
-  }
-}
-
-// A later code point never has a smaller digit, and each character has a digit of its own.
-internal proof fn rank_steps(chars: [Char], earlier: Int, later: Int) {
-  require is_increasing(chars), earlier < later
-  claim rank(chars, earlier) <= rank(chars, later)
-  claim if has_code(chars, earlier) { rank(chars, earlier) < rank(chars, later) }
-  claim if later == earlier + 1 and not has_code(chars, earlier) {
-    rank(chars, earlier) == rank(chars, later)
-  }
-
-  rank_splits(chars, earlier)
-  rank_splits(chars, later)
-  if rank(chars, later) < chars.size { prove Int(chars[rank(chars, later)]) >= later }
-  if rank(chars, earlier) < chars.size { prove Int(chars[rank(chars, earlier)]) >= earlier }
-}
-
-internal proof fn rank_of_char(chars: [Char], digit: Int) {
-  require is_increasing(chars), 0 <= digit < chars.size
-  claim rank(chars, Int(chars[digit])) == digit and has_code(chars, Int(chars[digit]))
-
-  rank_splits(chars, Int(chars[digit]))
-}
-
-proof fn codes_outrun_indexes(chars: [Char]) {
-  require is_increasing(chars)
-  claim every index in 0..chars.size { index <= Int(chars[index]) }
 }

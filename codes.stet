@@ -201,3 +201,8 @@ internal proof fn push_code(key: [u8], char: Char) {
 
   utf8_push(key, Int(char))
 }
+
+internal proof fn codes_of_chars(key: Str) {
+  claim key.char_list().size == length(key)
+  claim every index, char in key.char_list() { Int(char) == code_at(key, index) }
+}

@@ -1,18 +1,13 @@
 // What the long arithmetic means. A key stands for a fraction, whose digits are its characters from
 // position `start` on. These definitions use whole numbers of any size, and are never run.
 
-import ./alphabet { Alphabet, after_digit, has_code, rank, rank_steps }
+import ./alphabet { Alphabet, after_digit, has_code, rank, rank_steps, spells }
 import ./codes {
   agree, code_at, cut_between_chars, first_char, is_tail, length, order_at, starts_with_chars,
 }
 import ./prefix { prefix_is_shared, prefix_length }
 
 pub spec fn radix_at(alphabet: Alphabet, index: Int) -> Int { alphabet.chars_at(index).size }
-
-// Whether a key has one of the alphabet's characters at each position from `start` up to `end`.
-pub spec fn spells(alphabet: Alphabet, key: [u8], start: Int, end: Int) -> Bool {
-  every index in start..end { has_code(alphabet.chars_at(index), code_at(key, index)) }
-}
 
 // The digits are zeros after the key's end, and after a character that's outside the alphabet.
 pub spec fn digit_at(alphabet: Alphabet, key: [u8], start: Int, index: Int) -> Int {

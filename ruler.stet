@@ -7,12 +7,12 @@
 
 part proofs/ruler
 
-import ./alphabet { Alphabet, Digit, DigitReader, Position, max_radix, rank_of_char }
+import ./alphabet { Alphabet, Digit, DigitReader, Position, max_radix, rank_of_char, spells }
 import ./codes { agree, code_at, cut_between_chars, length, push_code, starts_with_chars }
 import ./fraction {
-  digit_at, high_value, is_flat_from, one_is_positive, one_splits, spells, value_past_the_end,
-  is_unread, stays_flat, one, radix_at, reaches, reads_digit, starts_reading, value,
-  value_is_in_range, width_to,
+  digit_at, high_value, is_flat_from, one_is_positive, one_splits, value_past_the_end, is_unread,
+  stays_flat, one, radix_at, reaches, reads_digit, starts_reading, value, value_is_in_range,
+  width_to,
 }
 import ./prefix { prefix_length, range_prefix }
 import ./range { is_under }
