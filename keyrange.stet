@@ -7,6 +7,7 @@ import ./alphabet as alphabets
 import ./divide
 import ./gauge as gauges
 import ./midpoint
+import ./prefix { exists_between }
 import ./range as ranges
 
 pub type Alphabet = alphabets.Alphabet
@@ -70,9 +71,11 @@ pub fn boundaries(
 pub fn between(alphabet: Alphabet, low: Str, high: Str?) -> Text? fails ReversedBounds {
   claim fails == (high is some(end) and end < low)
   claim if succeeds and result is some(key) { low < key and not (high is some(end) and end <= key) }
+  claim if succeeds and result is some(key) { exists_between(alphabet, low, high, key) }
+  claim if succeeds and result is none {
+    every key: Text { not exists_between(alphabet, low, high, key) }
+  }
 
   if high is some(end) and end < low { fail ReversedBounds {} }
-  key = try midpoint.key_between(alphabet, low, high)
-  if key <= low or not ranges.is_before(key, high) { panic("the key isn't between its bounds") }
-  key
+  midpoint.key_between(alphabet, low, high)
 }

@@ -1,12 +1,17 @@
 // Finds a short key between two others.
 
 import ./alphabet { Alphabet, Digit }
+import ./prefix { exists_between, prefix_is_shared }
 import ./range { is_before }
-import ./ruler { Ruler }
+import ./ruler { Ruler, mark_is_inside, plain_key_is_unique }
 
 // Returns none only if the alphabet spells no key between the bounds.
 internal fn key_between(alphabet: Alphabet, low: Str, high: Str?) -> Text? {
-  require if high is some(end) { low <= end }
+  proved require if high is some(end) { low <= end }
+  claim if result is some(key) { exists_between(alphabet, low, high, key) }
+  claim if result is none {
+    every key: Text { not exists_between(alphabet, low, high, key) }
+  }
 
   // A width of 2 has a mark in the middle, so no shortest key needs more digits than that.
   ruler = Ruler(alphabet, low, high, 2)
@@ -18,10 +23,23 @@ internal fn key_between(alphabet: Alphabet, low: Str, high: Str?) -> Text? {
   at_high = ruler.shortest_key(alphabet, ruler.width, ruler.width, edit digits)
   last = if at_high is some(key) and is_before(key, high) { ruler.width } else { ruler.width - 1 }
   if first <= last {
-    return ruler.shortest_key(alphabet, first, last, edit digits)
+    middle = ruler.shortest_key(alphabet, first, last, edit digits)
+    proof if middle is some(key) {
+      mark_is_inside(ruler, alphabet, key)
+      if at_low is some(other) { plain_key_is_unique(ruler, alphabet, key, other) }
+      if at_high is some(other) { plain_key_is_unique(ruler, alphabet, key, other) }
+    }
+
+    return middle
   }
 
   // Any key that's left ends in zeros.
+  prove every key: Text {
+    if exists_between(alphabet, low, high, key) { alphabet.can_follow(low, ruler.start, key) }
+  } by {
+    prefix_is_shared(low, high, key)
+  }
+
   next = try alphabet.key_after(low, ruler.start)
   if is_before(next, high) { next } else { none }
 }

@@ -1,5 +1,6 @@
 // The start that all of a range's keys share. It's kept as it is, so it needn't be in the alphabet.
 
+import ./alphabet { Alphabet, spells }
 import ./codes {
   agree, char_at_offset, code_at, first_chars_in_order, fork, length, order_at, order_of,
 }
@@ -16,6 +17,12 @@ pub spec fn prefix_length(low: Str, high: Str?) -> Int {
   is_folder =
     at < length(low) and length(end) == at + 1 and code_at(end, at) == code_at(low, at) + 1
   if is_folder { at + 1 } else { at }
+}
+
+// Whether a key exists between two bounds: it's strictly between them, and the alphabet spells all
+// of it after their prefix.
+pub spec fn exists_between(alphabet: Alphabet, low: Str, high: Str?, key: Str) -> Bool {
+  low < key and is_under(key, high) and spells(alphabet, key, prefix_length(low, high), length(key))
 }
 
 // What the bounds share, and one more character in a range like "logs/" to "logs0". That's the

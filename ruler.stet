@@ -8,13 +8,13 @@
 part proofs/ruler
 
 import ./alphabet { Alphabet, Digit, DigitReader, Position, max_radix, rank_of_char, spells }
-import ./codes { agree, code_at, cut_between_chars, length, push_code, starts_with_chars }
+import ./codes { agree, code_at, cut_between_chars, length, order_at, push_code, starts_with_chars }
 import ./fraction {
   digit_at, high_value, is_flat_from, one_is_positive, one_splits, value_past_the_end, is_unread,
   stays_flat, one, radix_at, reaches, reads_digit, starts_reading, value, value_is_in_range,
-  width_to,
+  value_never_falls, width_to,
 }
-import ./prefix { prefix_length, range_prefix }
+import ./prefix { prefix_is_shared, prefix_length, range_prefix }
 import ./range { is_under }
 
 // One more digit of the largest radix, which is under 2^21, still leaves this inside an Int.

@@ -125,3 +125,77 @@ proof fn keeps_a_digit(
   carries(ruler.low_value(alphabet, at - 1), radix, digit + chosen)
   prove (digit + chosen) % radix != 0
 }
+
+// A key with a smaller mark is an earlier key.
+internal proof fn marks_keep_order(ruler: Ruler, alphabet: Alphabet, a: Str, b: Str) {
+  require ruler.fits(alphabet), agree(ruler.low, a, ruler.start), agree(ruler.low, b, ruler.start)
+  require ruler.mark(alphabet, a) < ruler.mark(alphabet, b)
+  claim a < b
+
+  if b <= a { value_never_falls(alphabet, b, a, ruler.start, ruler.end()) }
+}
+
+// A key is after the low bound if its mark is, and before the high bound if its mark is.
+internal proof fn mark_is_inside(ruler: Ruler, alphabet: Alphabet, key: Str) {
+  require ruler.fits(alphabet), agree(ruler.low, key, ruler.start)
+  claim if ruler.mark(alphabet, key) > 0 { ruler.low < key }
+  claim if ruler.mark(alphabet, key) < ruler.width { is_under(key, ruler.high) }
+
+  if key <= ruler.low {
+    value_never_falls(alphabet, key, ruler.low, ruler.start, ruler.end())
+  }
+
+  prefix_is_shared(ruler.low, ruler.high, key)
+  if ruler.high is some(high) and high <= key {
+    value_never_falls(alphabet, high, key, ruler.start, ruler.end())
+  }
+}
+
+// A mark has only one plain spelling.
+internal proof fn plain_key_is_unique(ruler: Ruler, alphabet: Alphabet, a: Str, b: Str) {
+  require ruler.fits(alphabet), ruler.is_plain(alphabet, a), ruler.is_plain(alphabet, b)
+  claim if ruler.mark(alphabet, a) == ruler.mark(alphabet, b) { a == b }
+
+  if a < b { later_plain_key_is_larger(ruler, alphabet, a, b) }
+  if b < a { later_plain_key_is_larger(ruler, alphabet, b, a) }
+}
+
+proof fn later_plain_key_is_larger(ruler: Ruler, alphabet: Alphabet, a: Str, b: Str) {
+  require ruler.fits(alphabet), ruler.is_plain(alphabet, a), ruler.is_plain(alphabet, b), a < b
+  claim ruler.mark(alphabet, a) < ruler.mark(alphabet, b)
+
+  start = ruler.start
+  value_never_falls(alphabet, a, b, start, length(a))
+  if agree(a, b, length(a)) {
+    // Then b goes on from a, and its last digit isn't a zero.
+    order_at(a, b, length(a))
+    last = length(b) - 1
+    prove length(a) <= last
+    value_never_falls(alphabet, a, b, start, last)
+    scaling_keeps_order(
+      value(alphabet, a, start, last),
+      value(alphabet, b, start, last),
+      radix_at(alphabet, last),
+    )
+    stays_smaller(alphabet, a, b, start, length(b), ruler.end())
+  } else {
+    stays_smaller(alphabet, a, b, start, length(a), ruler.end())
+  }
+}
+
+// A key that has ended can't catch up with a larger fraction.
+proof fn stays_smaller(alphabet: Alphabet, a: Str, b: Str, start: Int, at: Int, end: Int) {
+  require reaches(alphabet, start, end), start <= at <= end, length(a) <= at
+  require value(alphabet, a, start, at) < value(alphabet, b, start, at)
+  decreases end - at
+  claim value(alphabet, a, start, end) < value(alphabet, b, start, end)
+
+  if end == at { return }
+  last = end - 1
+  stays_smaller(alphabet, a, b, start, at, last)
+  scaling_keeps_order(
+    value(alphabet, a, start, last),
+    value(alphabet, b, start, last),
+    radix_at(alphabet, last),
+  )
+}
