@@ -1,10 +1,13 @@
 // Chooses the boundaries that divide a range into pieces.
 
+part proofs/divide
+
 import ./alphabet { Alphabet, Digit }
+import ./codes { agree, length }
 import ./midpoint { key_between }
-import ./prefix { shared_prefix }
-import ./range { Range, is_before }
-import ./ruler { Ruler, max_resolution }
+import ./prefix { exists_between, has_every_key, prefix_is_shared, prefix_length, shared_prefix }
+import ./range { Range, is_before, is_under }
+import ./ruler { Ruler, mark_is_inside, marks_keep_order, max_resolution }
 
 pub type PieceCount = Int where it >= 1
 
@@ -17,7 +20,10 @@ const leeway_parts = 20
 // Returns the boundaries of pieces that are equally wide. There are fewer than `pieces - 1` only if
 // they're all the keys that the alphabet spells between the bounds.
 fn evenly(alphabet: Alphabet, low: Str, high: Str?, pieces: PieceCount) -> List<Text> {
-  require if high is some(end) { low <= end }
+  proved require if high is some(end) { low <= end }
+  claim result.size < pieces and divides(low, high, result)
+  claim every key in result { exists_between(alphabet, low, high, key) }
+  claim if result.size < pieces - 1 { has_every_key(alphabet, low, high, result) }
 
   resolution = min(pieces, max_resolution / marks_per_piece) * marks_per_piece
   ruler = Ruler(alphabet, low, high, resolution)
@@ -27,24 +33,56 @@ fn evenly(alphabet: Alphabet, low: Str, high: Str?, pieces: PieceCount) -> List<
   marks = if ruler.width == 0 { List<Text>() } else { divide_width(alphabet, ruler, ruler.width) }
   var boundaries = List<Text>(), missing = pieces - 1 - marks.size
   for index in 0..=marks.size {
+    invariant missing >= 0 and boundaries.size + missing + marks.size - index == pieces - 1
+    invariant divides(low, high, boundaries)
+      and last_of(low, boundaries) == last_of(low, marks[..index])
+    invariant every key in boundaries { exists_between(alphabet, low, high, key) }
+    invariant if missing > 0 { has_keys_so_far(alphabet, low, high, boundaries) }
+
     (start, end) = bounds_of_part(low, high, marks, index)
     var key: Text = start
+    proof prefix_is_shared(low, high, key)
     while missing > 0
         and alphabet.key_after(key, ruler.start) is some(next)
         and is_before(next, end) {
+      invariant missing >= 0 and boundaries.size + missing + marks.size - index == pieces - 1
+      invariant divides(low, high, boundaries) and last_of(low, boundaries) == key
+      invariant agree(low, key, ruler.start) and ruler.start <= length(key) and low <= key
+      invariant index == marks.size or key < marks[index]
+      invariant every found in boundaries { exists_between(alphabet, low, high, found) }
+      invariant if missing > 0 { has_keys_so_far(alphabet, low, high, boundaries) }
+
+      proof {
+        push_boundary(low, high, boundaries, next)
+        follows_in_range(alphabet, low, high, key)
+        push_next_key(alphabet, low, high, boundaries, next)
+        prefix_is_shared(low, high, next)
+      }
+
       boundaries.push(next)
       key = next
       missing -= 1
     }
 
-    if index < marks.size { boundaries.push(marks[index]) }
+    proof follows_in_range(alphabet, low, high, key)
+    prove if missing > 0 { has_no_key(alphabet, low, high, key, end) }
+    if index < marks.size {
+      proof {
+        push_boundary(low, high, boundaries, marks[index])
+        if missing > 0 { push_next_key(alphabet, low, high, boundaries, marks[index]) }
+      }
+
+      boundaries.push(marks[index])
+    }
   }
 
   boundaries
 }
 
 fn divide_width(alphabet: Alphabet, ruler: Ruler, pieces: PieceCount) -> List<Text> {
-  require pieces <= ruler.width
+  proved require ruler.fits(alphabet), pieces <= ruler.width
+  claim result.size == pieces - 1 and divides(ruler.low, ruler.high, result)
+  claim every key in result { exists_between(alphabet, ruler.low, ruler.high, key) }
 
   (step, remainder) = (ruler.width / pieces, ruler.width % pieces)
 
@@ -55,12 +93,29 @@ fn divide_width(alphabet: Alphabet, ruler: Ruler, pieces: PieceCount) -> List<Te
   // that could overflow, and starting it at a half rounds to the nearest mark.
   var boundaries = List<Text>(), digits = List<Digit>(), mark = 0, carried = pieces / 2
   boundaries.reserve(pieces - 1)
-  for _ in 1..pieces {
+  for number in 1..pieces {
+    spec last = last_of(ruler.low, boundaries)
+
+    invariant boundaries.size == number - 1 and divides(ruler.low, ruler.high, boundaries)
+    invariant every key in boundaries { exists_between(alphabet, ruler.low, ruler.high, key) }
+    invariant 0 <= carried < pieces
+      and 0 <= mark
+      and mark * pieces + carried == (number - 1) * ruler.width + pieces / 2
+    invariant agree(ruler.low, last, ruler.start) and ruler.mark(alphabet, last) <= mark + leeway
+
     mark += step
     carried += remainder
     if carried >= pieces { (mark, carried) = (mark + 1, carried - pieces) }
+    proof leaves_a_step(ruler.width, pieces, number, mark, carried)
     key = ruler.shortest_key(alphabet, mark - leeway, mark + leeway, edit digits)
-    boundaries.push(key else panic("a mark before the high bound's has a key"))
+      else panic("a mark before the high bound's has a key")
+    proof {
+      marks_keep_order(ruler, alphabet, last_of(ruler.low, boundaries), key)
+      mark_is_inside(ruler, alphabet, key)
+      push_boundary(ruler.low, ruler.high, boundaries, key)
+    }
+
+    boundaries.push(key)
   }
 
   boundaries
@@ -143,7 +198,7 @@ fn subdivide(
 
 // The bounds of one of the parts that some boundaries divide a range into.
 fn bounds_of_part(low: Str, high: Str?, boundaries: [Text], index: Int) -> (Str, Str?) {
-  require 0 <= index <= boundaries.size
+  proved require 0 <= index <= boundaries.size
 
   from: Str = if index == 0 { low } else { boundaries[index - 1] }
   to: Str? = if index == boundaries.size { high } else { boundaries[index] }

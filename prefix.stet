@@ -25,6 +25,13 @@ pub spec fn exists_between(alphabet: Alphabet, low: Str, high: Str?, key: Str) -
   low < key and is_under(key, high) and spells(alphabet, key, prefix_length(low, high), length(key))
 }
 
+// Whether a list has all the keys that exist between two bounds.
+pub spec fn has_every_key(alphabet: Alphabet, low: Str, high: Str?, keys: [Text]) -> Bool {
+  every key: Text {
+    if exists_between(alphabet, low, high, key) { keys.has(key) }
+  }
+}
+
 // What the bounds share, and one more character in a range like "logs/" to "logs0". That's the
 // usual way to name a folder's keys, and the slash is seldom in the alphabet.
 internal fn range_prefix(low: Str, high: Str?) -> Str {
