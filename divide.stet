@@ -3,9 +3,11 @@
 part proofs/divide
 
 import ./alphabet { Alphabet, Digit }
-import ./codes { agree, length }
+import ./codes { agree, char_at_offset, cut_between_chars, fork, length, order_at, order_of }
 import ./midpoint { key_between }
-import ./prefix { exists_between, has_every_key, prefix_is_shared, prefix_length, shared_prefix }
+import ./prefix {
+  exists_between, has_every_key, part_keeps_prefix, prefix_is_shared, prefix_length, shared_prefix,
+}
 import ./range { Range, is_before, is_under }
 import ./ruler { Ruler, mark_is_inside, marks_keep_order, max_resolution }
 
@@ -129,32 +131,53 @@ internal fn by_samples(
   pieces: PieceCount,
   samples: [Str],
 ) -> List<Text> {
+  claim result.size < pieces and divides(range.low, range.high, result)
+  claim if result.size < pieces - 1 { has_every_key(alphabet, range.low, range.high, result) }
+  claim if samples.is_empty() {
+    every key in result { exists_between(alphabet, range.low, range.high, key) }
+  }
+
   var keys = samples.filter(key => range.has(key))
   keys.sort_by(key => key)
   keys.dedup()
+  prove every key in keys { range.low <= key and is_under(key, range.high) }
+  prove every j in 0..keys.size {
+    every i in 0..j { keys[i] < keys[j] }
+  }
 
   groups = min(pieces, keys.size)
   if groups <= 1 { return evenly(alphabet, range.low, range.high, pieces) }
 
   var boundaries = List<Text>()
+  spec var previous = 0
   for group in 1..groups {
+    invariant boundaries.size == group - 1 and divides(range.low, range.high, boundaries)
+    invariant 0 <= previous < keys.size and previous == (group - 1) * keys.size / groups
+    invariant last_of(range.low, boundaries) <= keys[previous]
+
+    proof group_has_a_sample(keys.size, groups, group)
     first = Int(i128(group) * keys.size / groups)
-    boundaries.push(separator(alphabet, keys[first - 1], keys[first]))
+    boundary = separator(alphabet, keys[first - 1], keys[first])
+    prove keys[previous] <= keys[first - 1]
+    proof push_boundary(range.low, range.high, boundaries, boundary)
+    boundaries.push(boundary)
+    spec previous = first
   }
 
   // A part with too few keys passes its share on to the later parts. If they can't take it either,
   // it's offered to every part again, so that no key is left unused.
-  boundaries =
-    subdivide(alphabet, range, boundaries, pieces, (missing, parts) => missing.ceil_div(parts))
-  subdivide(alphabet, range, boundaries, pieces, (missing, _) => missing)
+  boundaries = subdivide(alphabet, range, boundaries, pieces, :equal)
+  subdivide(alphabet, range, boundaries, pieces, :all)
 }
 
 // A short key that's after `before`, and no later than `after`.
 fn separator(alphabet: Alphabet, before: Str, after: Str) -> Text {
-  require before < after
+  proved require before < after
+  claim before < result <= after
 
   // No separator is shorter than `after`, cut off at the first character that differs.
   shared = shared_prefix(before, after).size
+  proof cut_after_fork(before, after, shared)
   (_, char_size) =
     after.bytes.decode_char(shared) else panic("the later key goes on past the shared prefix")
   shortest = after[..shared + char_size]
@@ -168,29 +191,65 @@ fn separator(alphabet: Alphabet, before: Str, after: Str) -> Text {
   shortest
 }
 
+// How many of the missing boundaries to try for in a part: an equal share with the parts after it,
+// rounded up, or all of them.
+type Share = equal | all
+
 // Adds boundaries inside the existing parts, from left to right, until there are enough pieces.
-// `share` says how many to try for in a part, given how many are missing and how many parts are
-// left.
 fn subdivide(
   alphabet: Alphabet,
   range: Range,
   take existing: List<Text>,
   pieces: PieceCount,
-  share: fn(Int, Int) -> Int,
+  share: Share,
 ) -> List<Text> {
+  proved require existing.size < pieces, divides(range.low, range.high, existing)
+  claim result.size < pieces and divides(range.low, range.high, result)
+  claim if share is :all and result.size < pieces - 1 {
+    has_every_key(alphabet, range.low, range.high, result)
+  }
+
   var missing = pieces - 1 - existing.size
   if missing == 0 { return existing }
 
   var boundaries = List<Text>()
   for index in 0..=existing.size {
+    invariant missing >= 0 and boundaries.size + missing + existing.size - index == pieces - 1
+    invariant divides(range.low, range.high, boundaries)
+    invariant last_of(range.low, boundaries) == last_of(range.low, existing[..index])
+    invariant if share is :all and missing > 0 {
+      has_keys_so_far(alphabet, range.low, range.high, boundaries)
+    }
+
     if missing > 0 {
       (low, high) = bounds_of_part(range.low, range.high, existing, index)
-      added = evenly(alphabet, low, high, 1 + share(missing, existing.size + 1 - index))
+      wanted = match share {
+        :equal => missing.ceil_div(existing.size + 1 - index)
+        :all => missing
+      }
+
+      added = evenly(alphabet, low, high, 1 + wanted)
       missing -= added.size
+      proof {
+        append_part(range.low, range.high, boundaries, high, added)
+        if share is :all and missing > 0 {
+          append_whole_part(alphabet, range.low, range.high, boundaries, high, added)
+        }
+      }
+
       boundaries.append(added)
     }
 
-    if index < existing.size { boundaries.push(existing[index]) }
+    if index < existing.size {
+      proof {
+        push_boundary(range.low, range.high, boundaries, existing[index])
+        if share is :all and missing > 0 {
+          push_next_key(alphabet, range.low, range.high, boundaries, existing[index])
+        }
+      }
+
+      boundaries.push(existing[index])
+    }
   }
 
   boundaries

@@ -7,7 +7,7 @@ import ./alphabet as alphabets
 import ./divide
 import ./gauge as gauges
 import ./midpoint
-import ./prefix { exists_between }
+import ./prefix { exists_between, has_every_key }
 import ./range as ranges
 
 pub type Alphabet = alphabets.Alphabet
@@ -42,6 +42,15 @@ pub fn split(
     every piece in result { piece.has(piece.low) }
   }
 
+  // There are fewer pieces only if every key that exists already starts one.
+  claim if result.size < pieces {
+    every key: Text {
+      if exists_between(alphabet, range.low, range.high, key) {
+        any piece in result { piece.low == key }
+      }
+    }
+  }
+
   range.cut_at(boundaries(alphabet, range, pieces, samples))
 }
 
@@ -54,13 +63,12 @@ pub fn boundaries(
   samples: [Str] = [],
 ) -> List<Text> {
   claim result.size < pieces and range.is_divided_by(result)
-
-  keys = divide.by_samples(alphabet, range, pieces, samples)
-  if keys.size >= pieces or not range.can_cut_at(keys) {
-    panic("the boundaries don't divide the range")
+  claim if result.size < pieces - 1 { has_every_key(alphabet, range.low, range.high, result) }
+  claim if samples.is_empty() {
+    every key in result { exists_between(alphabet, range.low, range.high, key) }
   }
 
-  keys
+  divide.by_samples(alphabet, range, pieces, samples)
 }
 
 // Returns a short key that's strictly between two others, or none if the alphabet has no such key.

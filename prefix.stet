@@ -100,3 +100,19 @@ internal proof fn prefix_is_shared(low: Str, high: Str?, key: Str) {
     if agree(low, key, fork(low, end)) { order_at(key, end, fork(low, end)) }
   }
 }
+
+// A part of a range has at least the range's prefix, so it has all of the range's keys that it
+// spans.
+internal proof fn part_keeps_prefix(low: Str, high: Str?, from: Str, to: Str?) {
+  require low <= from, is_under(from, high)
+  require to == high or to is some(end) and from < end and is_under(end, high)
+  claim prefix_length(low, high) <= prefix_length(from, to)
+
+  unfold prefix_length(low, high)
+  unfold prefix_length(from, to)
+  prefix_is_shared(low, high, from)
+  if to is some(end) {
+    prefix_is_shared(low, high, end)
+    order_of(from, end)
+  }
+}

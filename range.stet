@@ -43,17 +43,6 @@ internal fn is_before(key: Str, high: Str?) -> Bool {
 pub spec fn is_under(key: Str, high: Str?) -> Bool { not (high is some(end) and end <= key) }
 
 // Whether the keys are strictly increasing, and strictly between the range's bounds.
-internal fn Range.can_cut_at(self, keys: [Text]) -> Bool {
-  claim result == @is_divided_by(keys)
-
-  if keys.is_empty() { return true }
-  for index in 1..keys.size {
-    if keys[index] <= keys[index - 1] { return false }
-  }
-
-  @low < keys[0] and is_before(keys[keys.size - 1], @high)
-}
-
 pub spec fn Range.is_divided_by(self, keys: [Text]) -> Bool {
   keys.size == 0
     or (@low < keys[0]

@@ -19,10 +19,3 @@ test "each piece ends where the next begins" {
   expect Range("a", none).cut_at(["f", "m"]) == [Range("a", "f"), Range("f", "m"), Range("m", none)]
   expect Range("a", "b").cut_at([]) == [Range("a", "b")]
 }
-
-test "boundaries can't repeat, fall or touch a bound" {
-  range = Range("b", "y")
-  expect range.can_cut_at(["ba", "m", "xz"])
-  expect not range.can_cut_at(["m", "m"]) and not range.can_cut_at(["n", "m"])
-  expect not range.can_cut_at(["b", "m"]) and not range.can_cut_at(["m", "y"])
-}
