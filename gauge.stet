@@ -11,6 +11,7 @@ pub type Gauge { alphabet: Alphabet, pub readonly range: Range, ruler: Ruler }
   claim @ruler.low == @range.low and @ruler.high == @range.high and @ruler.fits(@alphabet)
 
 pub fn Gauge.new(take alphabet: Alphabet, take range: Range) -> Gauge {
+  claim terminates
   claim result.range == old range and identical(result.alphabet, old alphabet)
 
   // It reads enough digits to tell 2^41 steps apart, unless more digits would add nothing.
@@ -37,6 +38,7 @@ pub spec fn Gauge.steps_to(self, key: Str) -> Int {
 // The share of the range that lies before a key, from 0 to 1. It never falls as the key advances.
 // A key just short of the high bound can read as 1, so use `Range.has` to tell when a scan is done.
 pub fn Gauge.progress(self, key: Str) -> F64 {
+  claim terminates
   claim 0.0 <= result <= 1.0
   claim if not is_before(key, @range.high) { result == 1.0 }
   claim if key <= @range.low and is_before(key, @range.high) { result == 0.0 }

@@ -3,6 +3,8 @@
 
 pub module
 
+must not panic
+
 import ./alphabet as alphabets
 import ./divide
 import ./gauge as gauges
@@ -34,6 +36,7 @@ pub fn split(
   pieces: PieceCount,
   samples: [Str] = [],
 ) -> List<Range> {
+  claim terminates
   claim 1 <= result.size <= pieces
   claim result[0].low == range.low and result[result.size - 1].high == range.high
   claim every index in 1..result.size { result[index - 1].high == result[index].low }
@@ -62,6 +65,7 @@ pub fn boundaries(
   pieces: PieceCount,
   samples: [Str] = [],
 ) -> List<Text> {
+  claim terminates
   claim result.size < pieces and range.is_divided_by(result)
   claim if result.size < pieces - 1 { has_every_key(alphabet, range.low, range.high, result) }
   claim if samples.is_empty() {
@@ -77,6 +81,7 @@ pub fn boundaries(
 // It's the shortest key that doesn't end in its position's first character, and the middle one if
 // several are as short. A key like "10" is the last resort, since nothing fits between it and "1".
 pub fn between(alphabet: Alphabet, low: Str, high: Str?) -> Text? fails ReversedBounds {
+  claim terminates
   claim fails == (high is some(end) and end < low)
   claim if succeeds and result is some(key) { low < key and not (high is some(end) and end <= key) }
   claim if succeeds and result is some(key) { exists_between(alphabet, low, high, key) }

@@ -1,7 +1,5 @@
 // A range of keys, and cutting one into pieces at given boundaries.
 
-must only panic explicitly
-
 // The keys from `low` up to but not including `high`, in byte order. If `high` is none, the range
 // has every key from `low` on.
 pub type Range { pub readonly low: Text, pub readonly high: Text? }
