@@ -87,7 +87,7 @@ pub spec fn Alphabet.chars_at(self, index: Int) -> [Char] {
 }
 
 // The number of positions that have their own characters.
-pub spec fn Alphabet.listed(self) -> Int { @positions.size }
+internal fn Alphabet.listed(self) -> Size { @positions.size }
 
 // Whether a list has all of a text's characters, and no others.
 pub spec fn has_just(chars: [Char], text: Str) -> Bool {

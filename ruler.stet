@@ -114,38 +114,38 @@ internal fn Ruler.new(alphabet: Alphabet, low: Str, high: Str?, resolution: Reso
   prove (whole == 0) == (high is some(end) and agree(low, end, start))
   var low_reader = DigitReader(low, prefix.size), high_reader = DigitReader(high_key, prefix.size)
   var low_digits = List<Digit>()
-  while width < resolution {
-    spec at = start + low_digits.size
 
+  // A digit uses up a byte of a bound or a listed position, or else widens the range, so the loop
+  // is proved to have enough passes. Counting them lets `stet add` see that it ends.
+  to_use_up = low.size + high_key.size + alphabet.listed()
+  for at in start..start + to_use_up + resolution {
+    spec left =
+      low_reader.unread().size + high_reader.unread().size + max(alphabet.listed() - at, 0)
+    spec passes = low_digits.size
+
+    invariant at == start + passes and reaches(alphabet, start, at)
     invariant is_unread(alphabet, low_reader.unread(), low, start, at)
     invariant is_unread(alphabet, high_reader.unread(), high_key, start, at)
-    invariant reaches(alphabet, start, at)
     invariant every index, digit in low_digits {
       digit == digit_at(alphabet, low, start, start + index)
     }
 
     invariant every end in start..at { width_to(alphabet, low, high, end) < max_resolution }
     invariant width == width_to(alphabet, low, high, at)
-      and 0 <= width <= max_resolution * max_radix
+    invariant 0 <= width <= max_resolution * max_radix
+    invariant left <= max(to_use_up - passes, 0) and passes - to_use_up <= width
 
-    // Once both keys are used up, each digit that repeats at least doubles the width.
-    decreases (
-      low_reader.unread().size + high_reader.unread().size,
-      max(alphabet.listed() - at, 0),
-      max(resolution - width, 0),
-    )
-
+    if width >= resolution { break }
     if width == 0 and low_reader.is_done() and high_reader.is_done() {
-      proof stays_flat(alphabet, low, high, high_key, start + low_digits.size)
+      proof stays_flat(alphabet, low, high, high_key, at)
       break
     }
 
-    position = alphabet.position(start + low_digits.size) else break
-    spec here = start + low_digits.size
+    position = alphabet.position(at) else break
     proof {
-      reads_digit(alphabet, low_reader.unread(), low, start, here)
-      reads_digit(alphabet, high_reader.unread(), high_key, start, here)
-      value_is_in_range(alphabet, low, high, low, here + 1)
+      reads_digit(alphabet, low_reader.unread(), low, start, at)
+      reads_digit(alphabet, high_reader.unread(), high_key, start, at)
+      value_is_in_range(alphabet, low, high, low, at + 1)
     }
 
     low_digit = low_reader.next(position)
