@@ -40,6 +40,8 @@ AlphabetError is Shown {
 // An alphabet for keys of any length, with the same characters at every position. The characters
 // may come in any order, and more than once.
 pub fn Alphabet.new(chars: Str) -> Alphabet fails AlphabetError {
+  claim terminates
+  claim succeeds == has_two_chars(chars)
   claim if succeeds {
     every index: Size { has_just(result.chars_at(index), chars) }
   }
@@ -50,6 +52,10 @@ pub fn Alphabet.new(chars: Str) -> Alphabet fails AlphabetError {
 // An alphabet with its own characters for each of the first positions, and `rest` for all the later
 // ones. Without `rest`, keys are no longer than `positions`.
 pub fn Alphabet.by_position(positions: [Str], rest: Str? = none) -> Alphabet fails AlphabetError {
+  claim terminates
+  claim fails
+    == (positions.any(chars => chars.is_empty())
+      or rest is some(chars) and not has_two_chars(chars))
   claim if succeeds {
     every index: Size {
       has_just(result.chars_at(index), positions.get(index) else rest else "")
@@ -93,6 +99,10 @@ internal fn Alphabet.listed(self) -> Size { @positions.size }
 pub spec fn has_just(chars: [Char], text: Str) -> Bool {
   (every char in chars { text.char_list().has(char) })
     and every char in text.char_list() { chars.has(char) }
+}
+
+pub spec fn has_two_chars(text: Str) -> Bool {
+  any char in text.char_list() { char != text.char_list()[0] }
 }
 
 pub spec fn has_code(chars: [Char], code: Int) -> Bool {
@@ -192,14 +202,22 @@ internal spec fn Alphabet.can_follow(self, key: Str, kept: Int, other: Str) -> B
 }
 
 fn Position.from_chars(text: Str) -> Position? {
+  claim (result is none) == text.is_empty()
   claim if result is some(position) { has_just(position.chars, text) }
+  claim (result is some(position) and position.chars.size >= 2) == has_two_chars(text)
 
+  proof utf8_chars_size(text)
+  prove text.char_list().size == text.char_count()
   var chars = text.char_list()
   chars.sort()
   chars.dedup()
   if chars.is_empty() { return none }
   prove is_increasing(chars)
   proof codes_outrun_indexes(chars)
+  prove has_just(chars, text)
+  prove if chars.size >= 2 {
+    text.char_list().has(chars[0]) and text.char_list().has(chars[1]) and chars[0] != chars[1]
+  }
 
   var ascii_below = [u8(0); 129]
   for code in 0..129 {
