@@ -4,6 +4,10 @@ part proofs/divide
 
 import ./alphabet { Alphabet, Digit }
 import ./codes { agree, char_at_offset, cut_between_chars, fork, length, order_at, order_of }
+import ./fraction {
+  high_value, is_flat_from, is_in_place, later_digits_are_small, later_high_digits_are_small,
+  offset_to, one, reaches, value, value_past_the_end, width_to,
+}
 import ./midpoint { key_between }
 import ./prefix {
   exists_between, has_every_key, part_keeps_prefix, prefix_is_shared, prefix_length, shared_prefix,
@@ -26,9 +30,13 @@ fn evenly(alphabet: Alphabet, low: Str, high: Str?, pieces: PieceCount) -> List<
   claim result.size < pieces and divides(low, high, result)
   claim every key in result { exists_between(alphabet, low, high, key) }
   claim if result.size < pieces - 1 { has_every_key(alphabet, low, high, result) }
+  claim if pieces <= 1 << 31 {
+    every index, key in result { is_in_place(alphabet, low, high, key, index + 1, pieces) }
+  }
 
   resolution = min(pieces, max_resolution / marks_per_piece) * marks_per_piece
   ruler = Ruler(alphabet, low, high, resolution)
+  proof if pieces <= 1 << 31 { near_marks_are_in_place(alphabet, ruler, pieces) }
   if ruler.width >= pieces { return divide_width(alphabet, ruler, pieces) }
 
   // There are too few marks, so every one is used, and the keys between them make up the rest.
@@ -85,6 +93,7 @@ fn divide_width(alphabet: Alphabet, ruler: Ruler, pieces: PieceCount) -> List<Te
   proved require ruler.fits(alphabet), pieces <= ruler.width
   claim result.size == pieces - 1 and divides(ruler.low, ruler.high, result)
   claim every key in result { exists_between(alphabet, ruler.low, ruler.high, key) }
+  claim every index, key in result { is_near_mark(alphabet, ruler, key, index + 1, pieces) }
 
   (step, remainder) = (ruler.width / pieces, ruler.width % pieces)
 
@@ -100,6 +109,10 @@ fn divide_width(alphabet: Alphabet, ruler: Ruler, pieces: PieceCount) -> List<Te
 
     invariant boundaries.size == number - 1 and divides(ruler.low, ruler.high, boundaries)
     invariant every key in boundaries { exists_between(alphabet, ruler.low, ruler.high, key) }
+    invariant every index, key in boundaries {
+      is_near_mark(alphabet, ruler, key, index + 1, pieces)
+    }
+
     invariant 0 <= carried < pieces
       and 0 <= mark
       and mark * pieces + carried == (number - 1) * ruler.width + pieces / 2
@@ -114,6 +127,7 @@ fn divide_width(alphabet: Alphabet, ruler: Ruler, pieces: PieceCount) -> List<Te
     proof {
       marks_keep_order(ruler, alphabet, last_of(ruler.low, boundaries), key)
       mark_is_inside(ruler, alphabet, key)
+      leeway_leaves_room(ruler.width, pieces, number, mark, carried, ruler.mark(alphabet, key))
       push_boundary(ruler.low, ruler.high, boundaries, key)
     }
 
@@ -135,6 +149,12 @@ internal fn by_samples(
   claim if result.size < pieces - 1 { has_every_key(alphabet, range.low, range.high, result) }
   claim if samples.is_empty() {
     every key in result { exists_between(alphabet, range.low, range.high, key) }
+  }
+
+  claim if samples.is_empty() and pieces <= 1 << 31 {
+    every index, key in result {
+      is_in_place(alphabet, range.low, range.high, key, index + 1, pieces)
+    }
   }
 
   var keys = samples.filter(key => range.has(key))

@@ -149,6 +149,12 @@ pub spec fn width_to(alphabet: Alphabet, low: Str, high: Str?, end: Int) -> Int 
   high_value(alphabet, low, high, end) - value(alphabet, low, prefix_length(low, high), end)
 }
 
+// A key's fraction less the low bound's, in the same way.
+pub spec fn offset_to(alphabet: Alphabet, low: Str, high: Str?, key: Str, end: Int) -> Int {
+  start = prefix_length(low, high)
+  value(alphabet, key, start, end) - value(alphabet, low, start, end)
+}
+
 // A key's fraction is between those of its range's bounds.
 internal proof fn value_is_in_range(alphabet: Alphabet, low: Str, high: Str?, key: Str, end: Int) {
   spec start = prefix_length(low, high)
@@ -227,4 +233,70 @@ internal proof fn value_past_the_end(alphabet: Alphabet, key: [u8], start: Int, 
   claim value(alphabet, key, start, end) == value(alphabet, key, start, at) * one(alphabet, at, end)
 
   if end > at { value_past_the_end(alphabet, key, start, at, end - 1) }
+}
+
+// Whether a key is within a twentieth of a piece of where a boundary belongs. That's measured to
+// any number of digits at which a piece is at least 1,024 units wide.
+pub spec fn is_in_place(
+  alphabet: Alphabet,
+  low: Str,
+  high: Str?,
+  key: Str,
+  number: Int,
+  pieces: Int,
+) -> Bool {
+  opaque
+  every end: Size {
+    width = width_to(alphabet, low, high, end)
+    if reaches(alphabet, prefix_length(low, high), end) and width >= 1024 * pieces {
+      -width <= 20 * (offset_to(alphabet, low, high, key, end) * pieces - number * width) <= width
+    }
+  }
+}
+
+// The digits from position `at` on add no more than one unit of the digit before.
+internal proof fn later_digits_are_small(
+  alphabet: Alphabet,
+  key: [u8],
+  start: Int,
+  at: Int,
+  end: Int,
+) {
+  require start <= at <= end
+  decreases end - at
+
+  spec unit = one(alphabet, at, end)
+  claim 0 <= value(alphabet, key, start, end) - value(alphabet, key, start, at) * unit <= unit
+  claim if spells(alphabet, key, start, end) {
+    value(alphabet, key, start, end) - value(alphabet, key, start, at) * unit < unit
+  }
+
+  if end == at { return }
+  last = end - 1
+  later_digits_are_small(alphabet, key, start, at, last)
+  extra =
+    value(alphabet, key, start, last) - value(alphabet, key, start, at) * one(alphabet, at, last)
+  scaling_keeps_order(extra, one(alphabet, at, last), radix_at(alphabet, last))
+  unfold digit_at(alphabet, key, start, last)
+  rank_steps(alphabet.chars_at(last), code_at(key, last), code_at(key, last) + 1)
+}
+
+internal proof fn later_high_digits_are_small(
+  alphabet: Alphabet,
+  low: Str,
+  high: Str?,
+  at: Int,
+  end: Int,
+) {
+  require prefix_length(low, high) <= at <= end
+
+  spec unit = one(alphabet, at, end)
+  claim 0
+    <= high_value(alphabet, low, high, end) - high_value(alphabet, low, high, at) * unit
+    <= unit
+
+  one_splits(alphabet, prefix_length(low, high), at, end)
+  if high is some(key) {
+    later_digits_are_small(alphabet, key, prefix_length(low, high), at, end)
+  }
 }

@@ -1,7 +1,9 @@
 // Estimates how far a scan has come through a range.
 
 import ./alphabet { Alphabet }
-import ./fraction { is_flat_from, radix_at, value, value_is_in_range, value_never_falls, width_to }
+import ./fraction {
+  is_flat_from, radix_at, offset_to, value_is_in_range, value_never_falls, width_to,
+}
 import ./prefix { prefix_length }
 import ./range { Range, is_before }
 import ./ruler { Ruler, max_resolution }
@@ -31,8 +33,7 @@ pub spec fn Gauge.steps(self) -> Int { width_to(@alphabet, @range.low, @range.hi
 
 // The number of steps from the low bound to a key.
 pub spec fn Gauge.steps_to(self, key: Str) -> Int {
-  start = prefix_length(@range.low, @range.high)
-  value(@alphabet, key, start, @depth()) - value(@alphabet, @range.low, start, @depth())
+  offset_to(@alphabet, @range.low, @range.high, key, @depth())
 }
 
 // The share of the range that lies before a key, from 0 to 1. It never falls as the key advances.

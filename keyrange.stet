@@ -7,6 +7,7 @@ must not panic
 
 import ./alphabet as alphabets
 import ./divide
+import ./fraction { is_in_place }
 import ./gauge as gauges
 import ./midpoint
 import ./prefix { exists_between, has_every_key }
@@ -45,6 +46,12 @@ pub fn split(
     every piece in result { piece.has(piece.low) }
   }
 
+  claim if samples.is_empty() and pieces <= 1 << 31 {
+    every index in 1..result.size {
+      is_in_place(alphabet, range.low, range.high, result[index].low, index, pieces)
+    }
+  }
+
   // There are fewer pieces only if every key that exists already starts one.
   claim if result.size < pieces {
     every key: Text {
@@ -70,6 +77,12 @@ pub fn boundaries(
   claim if result.size < pieces - 1 { has_every_key(alphabet, range.low, range.high, result) }
   claim if samples.is_empty() {
     every key in result { exists_between(alphabet, range.low, range.high, key) }
+  }
+
+  claim if samples.is_empty() and pieces <= 1 << 31 {
+    every index, key in result {
+      is_in_place(alphabet, range.low, range.high, key, index + 1, pieces)
+    }
   }
 
   divide.by_samples(alphabet, range, pieces, samples)

@@ -81,14 +81,19 @@ internal spec fn Ruler.fits(self, alphabet: Alphabet) -> Bool {
     and 0 <= @width <= max_resolution * max_radix
 }
 
-// The width is at least `resolution`, unless the alphabet's positions run out or the bounds stand
-// for the same fraction.
+// Whether the ruler stopped at the first digit that made it `resolution` wide. It can be narrower
+// only if the alphabet's positions run out or the bounds stand for the same fraction.
+internal spec fn Ruler.has_resolution(self, alphabet: Alphabet, resolution: Int) -> Bool {
+  (every end in @start..@end() { width_to(alphabet, @low, @high, end) < resolution })
+    and (@width >= resolution
+      or radix_at(alphabet, @end()) == 0
+      or is_flat_from(alphabet, @low, @high, @end()))
+}
+
 internal fn Ruler.new(alphabet: Alphabet, low: Str, high: Str?, resolution: Resolution) -> Ruler {
   proved require if high is some(end) { low <= end }
   claim result.low == low and result.high == high and result.fits(alphabet)
-  claim result.width >= resolution
-    or radix_at(alphabet, result.end()) == 0
-    or is_flat_from(alphabet, low, high, result.end())
+  claim result.has_resolution(alphabet, resolution)
   claim terminates
 
   // A high bound that's past every key with the prefix is the fraction 1, which is a difference of
@@ -130,7 +135,7 @@ internal fn Ruler.new(alphabet: Alphabet, low: Str, high: Str?, resolution: Reso
       digit == digit_at(alphabet, low, start, start + index)
     }
 
-    invariant every end in start..at { width_to(alphabet, low, high, end) < max_resolution }
+    invariant every end in start..at { width_to(alphabet, low, high, end) < resolution }
     invariant width == width_to(alphabet, low, high, at)
     invariant 0 <= width <= max_resolution * max_radix
     invariant left <= max(to_use_up - passes, 0) and passes - to_use_up <= width
