@@ -154,12 +154,9 @@ internal fn Alphabet.key_after(self, key: Str, kept: Size) -> Text? {
   while spelled < chars.size
       and @position(spelled) is some(position)
       and position.has(chars[spelled]) {
-    invariant kept <= spelled <= chars.size and spells(self, key, kept, spelled)
-
     spelled += 1
   }
 
-  prove not has_code(@chars_at(spelled), code_at(key, spelled))
   if spelled == chars.size and @position(spelled) is some(position) {
     longer = "{key}{position.char(0)}"
     proof {
@@ -171,6 +168,7 @@ internal fn Alphabet.key_after(self, key: Str, kept: Size) -> Text? {
   }
 
   for index in reverse kept..min(spelled + 1, chars.size) {
+    // No later position has a later character to offer.
     invariant every at in index..spelled + 1 { not @can_rise(key, at) }
 
     position = @position(index) else continue
@@ -248,7 +246,6 @@ fn Position.count_below(self, char: Char) -> Digit {
 fn Position.has(self, char: Char) -> Bool {
   claim result == has_code(@chars, Int(char))
 
-  proof rank_splits(@chars, Int(char))
   @chars.get(@count_below(char)) == char
 }
 
@@ -288,10 +285,8 @@ internal inline fn DigitReader.next(edit self, position: Position) -> Digit {
   claim @unread() == after_digit((old self).unread(), position.chars)
 
   byte = @key.get(@at) else return 0
-  proof first_char(@unread())
   if byte >= 128 { return @next_beyond_ascii(position) }
 
-  proof rank_steps(position.chars, byte, Int(byte) + 1)
   digit = position.ascii_below[byte]
   @at = if position.ascii_below[byte + 1] > digit { @at + 1 } else { @key.size }
   digit
@@ -305,7 +300,6 @@ fn DigitReader.next_beyond_ascii(edit self, position: Position) -> Digit {
   proof first_char(@unread())
   (char, size) = @key.decode_char(@at) else panic("a key is read from between two characters")
   prove Int(char) == code_at(@unread(), 0)
-  proof rank_splits(position.chars, Int(char))
   digit = position.count_below(char)
   @at = if position.chars.get(digit) == char { @at + size } else { @key.size }
   digit

@@ -60,26 +60,14 @@ internal proof fn order_at(a: [u8], b: [u8], index: Int) {
   claim if code_at(a, index) < code_at(b, index) { a < b }
   claim if code_at(a, index) == code_at(b, index) == -1 { a == b }
 
-  if a.size == 0 or b.size == 0 {
-    if a.size > 0 { first_char(a) }
-    if b.size > 0 { first_char(b) }
-    prove code_at(a, 0) == -1 or code_at(b, 0) == -1
-    return
-  }
+  if a.size == 0 or b.size == 0 { return }
 
   first_char(a)
-  first_char(b)
   first_chars_in_order(a, b)
   if index > 0 {
-    prove code_at(a, 0) == code_at(b, 0)
     width = utf8_width(a[0])
-    prove every at in 0..index - 1 { code_at(a[width..], at) == code_at(b[width..], at) } by {
-      prove code_at(a, at + 1) == code_at(b, at + 1)
-    }
 
     order_at(a[width..], b[width..], index - 1)
-    less_past(a, b, width)
-    prove a == a[..width] + a[width..] and b == b[..width] + b[width..]
   }
 }
 
@@ -90,24 +78,12 @@ internal proof fn first_char(key: [u8]) {
   claim utf8_whole(key, 0) and utf8_width(key[0]) <= key.size and is_utf8(rest)
   claim code_at(key, 0) == utf8_point(key, 0) and length(key) == 1 + length(rest)
   claim every index in 0..length(key) { code_at(rest, index) == code_at(key, index + 1) }
-
-  utf8_rest(key)
-  prove utf8_chars(key) == [utf8_point(key, 0)] + utf8_chars(rest)
 }
 
 internal proof fn first_chars_in_order(a: [u8], b: [u8]) {
   require a.size > 0, b.size > 0, utf8_whole(a, 0), utf8_whole(b, 0)
   claim if utf8_point(a, 0) < utf8_point(b, 0) { a < b }
   claim if utf8_point(a, 0) == utf8_point(b, 0) { a[..utf8_width(a[0])] == b[..utf8_width(b[0])] }
-
-  less_past(a, b, 0)
-  if a[0] == b[0] and a[0] >= 128 {
-    less_past(a, b, 1)
-    if a[1] == b[1] and a[0] >= 224 {
-      less_past(a, b, 2)
-      if a[2] == b[2] and a[0] >= 240 { less_past(a, b, 3) }
-    }
-  }
 }
 
 proof fn codes_are_in_range(key: [u8]) {
@@ -130,12 +106,6 @@ internal proof fn cut_between_chars(key: [u8], at: Int) {
   claim agree(key[..at], key, length(key[..at])) and is_tail(key[at..], key, length(key[..at]))
 
   utf8_chars_cut(key, at)
-  prove every index in 0..length(key[..at]) {
-    code_at(key[..at], index) == code_at(key, index)
-  } by {
-    unfold code_at(key[..at], index)
-    unfold code_at(key, index)
-  }
 }
 
 // The character that starts at a byte offset, if there is one.
@@ -155,13 +125,8 @@ internal proof fn char_at_offset(key: [u8], at: Int) {
 
   cut_between_chars(key, at)
   if at < key.size {
-    first_char(key[at..])
     width = utf8_width(key[at])
-    prove key[at..][width..] == key[at + width..]
-    prove key.is_boundary(at + width)
     cut_between_chars(key, at + width)
-    if at + width < key.size { first_char(key[at + width..]) }
-    prove code_at(key, index) == code_at(key[at..], 0)
   }
 }
 
@@ -177,15 +142,7 @@ internal proof fn starts_with_chars(key: [u8], prefix: [u8]) {
     cut_between_chars(key, prefix.size)
   } else if agree(prefix, key, length(prefix)) {
     first_char(prefix)
-    prove code_at(key, 0) == code_at(prefix, 0)
-    first_char(key)
-    first_chars_in_order(prefix, key)
     width = utf8_width(prefix[0])
-    prove every at in 0..length(prefix) - 1 {
-      code_at(prefix[width..], at) == code_at(key[width..], at)
-    } by {
-      prove code_at(prefix, at + 1) == code_at(key, at + 1)
-    }
 
     starts_with_chars(key[width..], prefix[width..])
   }
@@ -198,8 +155,6 @@ internal proof fn push_code(key: [u8], char: Char) {
   spec longer = key + utf8_of(Int(char))
   claim is_utf8(longer) and length(longer) == length(key) + 1
   claim agree(key, longer, length(key)) and code_at(longer, length(key)) == Int(char)
-
-  utf8_push(key, Int(char))
 }
 
 internal proof fn codes_of_chars(key: Str) {

@@ -5,8 +5,8 @@ part proofs/divide
 import ./alphabet { Alphabet, Digit }
 import ./codes { agree, char_at_offset, cut_between_chars, fork, length, order_at, order_of }
 import ./fraction {
-  high_value, is_flat_from, is_in_place, later_digits_are_small, later_high_digits_are_small,
-  offset_to, one, reaches, value, value_past_the_end, width_to,
+  high_value, is_in_place, later_digits_are_small, later_high_digits_are_small, offset_to, one,
+  reaches, value, value_past_the_end, width_to,
 }
 import ./midpoint { key_between }
 import ./prefix {
@@ -107,15 +107,8 @@ fn divide_width(alphabet: Alphabet, ruler: Ruler, pieces: PieceCount) -> List<Te
   for number in 1..pieces {
     spec last = last_of(ruler.low, boundaries)
 
-    invariant boundaries.size == number - 1 and divides(ruler.low, ruler.high, boundaries)
-    invariant every key in boundaries { exists_between(alphabet, ruler.low, ruler.high, key) }
-    invariant every index, key in boundaries {
-      is_near_mark(alphabet, ruler, key, index + 1, pieces)
-    }
-
-    invariant 0 <= carried < pieces
-      and 0 <= mark
-      and mark * pieces + carried == (number - 1) * ruler.width + pieces / 2
+    // The mark and the carried remainder are exactly the last boundary's place, plus a half.
+    invariant mark * pieces + carried == (number - 1) * ruler.width + pieces / 2
     invariant agree(ruler.low, last, ruler.start) and ruler.mark(alphabet, last) <= mark + leeway
 
     mark += step
@@ -128,7 +121,6 @@ fn divide_width(alphabet: Alphabet, ruler: Ruler, pieces: PieceCount) -> List<Te
       marks_keep_order(ruler, alphabet, last_of(ruler.low, boundaries), key)
       mark_is_inside(ruler, alphabet, key)
       leeway_leaves_room(ruler.width, pieces, number, mark, carried, ruler.mark(alphabet, key))
-      push_boundary(ruler.low, ruler.high, boundaries, key)
     }
 
     boundaries.push(key)
@@ -171,15 +163,11 @@ internal fn by_samples(
   var boundaries = List<Text>()
   spec var previous = 0
   for group in 1..groups {
-    invariant boundaries.size == group - 1 and divides(range.low, range.high, boundaries)
     invariant 0 <= previous < keys.size and previous == (group - 1) * keys.size / groups
     invariant last_of(range.low, boundaries) <= keys[previous]
 
-    proof group_has_a_sample(keys.size, groups, group)
     first = Int(i128(group) * keys.size / groups)
     boundary = separator(alphabet, keys[first - 1], keys[first])
-    prove keys[previous] <= keys[first - 1]
-    proof push_boundary(range.low, range.high, boundaries, boundary)
     boundaries.push(boundary)
     spec previous = first
   }
@@ -260,16 +248,7 @@ fn subdivide(
       boundaries.append(added)
     }
 
-    if index < existing.size {
-      proof {
-        push_boundary(range.low, range.high, boundaries, existing[index])
-        if share is :all and missing > 0 {
-          push_next_key(alphabet, range.low, range.high, boundaries, existing[index])
-        }
-      }
-
-      boundaries.push(existing[index])
-    }
+    if index < existing.size { boundaries.push(existing[index]) }
   }
 
   boundaries

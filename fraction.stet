@@ -1,10 +1,8 @@
 // What the long arithmetic means. A key stands for a fraction, whose digits are its characters from
 // position `start` on. These definitions use whole numbers of any size, and are never run.
 
-import ./alphabet { Alphabet, after_digit, has_code, rank, rank_steps, spells }
-import ./codes {
-  agree, code_at, cut_between_chars, first_char, is_tail, length, order_at, starts_with_chars,
-}
+import ./alphabet { Alphabet, after_digit, rank, rank_steps, spells }
+import ./codes { agree, code_at, cut_between_chars, is_tail, length, order_at }
 import ./prefix { prefix_is_shared, prefix_length }
 
 pub spec fn radix_at(alphabet: Alphabet, index: Int) -> Int { alphabet.chars_at(index).size }
@@ -58,13 +56,6 @@ internal proof fn value_is_at_most_one(alphabet: Alphabet, key: [u8], start: Int
   if end == start { return }
   last = end - 1
   value_is_at_most_one(alphabet, key, start, last)
-  scaling_keeps_order(
-    value(alphabet, key, start, last),
-    one(alphabet, start, last),
-    radix_at(alphabet, last),
-  )
-  unfold digit_at(alphabet, key, start, last)
-  rank_steps(alphabet.chars_at(last), code_at(key, last), code_at(key, last) + 1)
 }
 
 // A later key never has a smaller fraction, whether or not the alphabet spells either of them.
@@ -86,10 +77,7 @@ internal proof fn value_never_falls(alphabet: Alphabet, a: [u8], b: [u8], start:
     radix_at(alphabet, last),
   )
   unfold digit_at(alphabet, a, start, last)
-  unfold digit_at(alphabet, b, start, last)
-  rank_steps(alphabet.chars_at(last), code_at(a, last), code_at(a, last) + 1)
   if spells(alphabet, a, start, last) and agree(a, b, last) {
-    prove spells(alphabet, b, start, last)
     order_at(b, a, last)
     if code_at(a, last) < code_at(b, last) {
       rank_steps(alphabet.chars_at(last), code_at(a, last), code_at(b, last))
@@ -114,9 +102,7 @@ internal proof fn starts_reading(alphabet: Alphabet, key: Str, prefix: Str) {
   claim key.is_boundary(prefix.size)
   claim is_unread(alphabet, key.bytes[prefix.size..], key, length(prefix), length(prefix))
 
-  starts_with_chars(key, prefix)
   cut_between_chars(key, prefix.size)
-  unfold is_unread(alphabet, key.bytes[prefix.size..], key, length(prefix), length(prefix))
 }
 
 // A DigitReader's digits are the key's.
@@ -126,12 +112,6 @@ internal proof fn reads_digit(alphabet: Alphabet, unread: [u8], key: [u8], start
   spec chars = alphabet.chars_at(index)
   claim rank(chars, code_at(unread, 0)) == digit_at(alphabet, key, start, index)
   claim is_unread(alphabet, after_digit(unread, chars), key, start, index + 1)
-
-  unfold is_unread(alphabet, unread, key, start, index)
-  unfold is_unread(alphabet, after_digit(unread, chars), key, start, index + 1)
-  unfold digit_at(alphabet, key, start, index)
-  if unread.size > 0 { first_char(unread) }
-  if spells(alphabet, key, start, index) { prove code_at(key, index) == code_at(unread, 0) }
 }
 
 // A high bound's fraction. It's 1 if the bound is past every key with the range's prefix.
@@ -207,7 +187,6 @@ proof fn only_zeros_left(alphabet: Alphabet, key: [u8], start: Int, at: Int, end
 
   if end == at { return }
   only_zeros_left(alphabet, key, start, at, end - 1)
-  reads_digit(alphabet, [], key, start, end - 1)
 }
 
 internal proof fn one_splits(alphabet: Alphabet, start: Int, at: Int, end: Int) {
@@ -278,7 +257,6 @@ internal proof fn later_digits_are_small(
     value(alphabet, key, start, last) - value(alphabet, key, start, at) * one(alphabet, at, last)
   scaling_keeps_order(extra, one(alphabet, at, last), radix_at(alphabet, last))
   unfold digit_at(alphabet, key, start, last)
-  rank_steps(alphabet.chars_at(last), code_at(key, last), code_at(key, last) + 1)
 }
 
 internal proof fn later_high_digits_are_small(

@@ -2,7 +2,7 @@
 
 import ./alphabet { Alphabet }
 import ./fraction {
-  is_flat_from, radix_at, offset_to, value_is_in_range, value_never_falls, width_to,
+  is_flat_from, offset_to, radix_at, value_is_in_range, value_never_falls, width_to,
 }
 import ./prefix { prefix_length }
 import ./range { Range, is_before }
@@ -57,9 +57,7 @@ pub fn Gauge.progress(self, key: Str) -> F64 {
 
   // A range has no width if the alphabet can't tell its keys apart.
   if key <= @range.low or @ruler.width == 0 { return 0.0 }
-  mark = @ruler.mark_of(@alphabet, key)
-  proof shares_keep_order(mark, mark, @ruler.width)
-  F64(mark) / F64(@ruler.width)
+  F64(@ruler.mark_of(@alphabet, key)) / F64(@ruler.width)
 }
 
 // This holds for any two keys, whether or not they're in the range or the alphabet.

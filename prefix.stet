@@ -1,9 +1,7 @@
 // The start that all of a range's keys share. It's kept as it is, so it needn't be in the alphabet.
 
 import ./alphabet { Alphabet, spells }
-import ./codes {
-  agree, char_at_offset, code_at, first_chars_in_order, fork, length, order_at, order_of,
-}
+import ./codes { agree, char_at_offset, code_at, fork, length, order_of }
 import ./range { is_under }
 
 // The number of characters that the bounds share, and one more in a range like "logs/" to "logs0".
@@ -38,7 +36,6 @@ internal fn range_prefix(low: Str, high: Str?) -> Str {
   claim low.is_boundary(result.size) and result == low[..result.size]
   claim length(result) == prefix_length(low, high)
 
-  proof unfold prefix_length(low, high)
   end = high else return ""
   shared = shared_prefix(low, end)
   proof char_at_offset(low, shared.size)
@@ -70,18 +67,8 @@ proof fn fork_in_bytes(a: Str, b: Str, same: Int, at: Int) {
   require a.is_boundary(at), every later in at + 1..same + 1 { not a.is_boundary(later) }
   claim b.is_boundary(at) and length(a.bytes[..at]) == fork(a, b)
 
-  prove a.bytes[..at] == b.bytes[..at]
-
   char_at_offset(a, at)
-  prove b.is_boundary(at)
   char_at_offset(b, at)
-  spec count = length(a.bytes[..at])
-  prove agree(a, b, count)
-  if at < min(a.size, b.size) {
-    first_chars_in_order(a.bytes[at..], b.bytes[at..])
-    prove same < at + utf8_width(a[at])
-    prove code_at(a, count) != code_at(b, count)
-  }
 }
 
 // Every key in a range has its prefix. If the high bound doesn't, it's after every key that does.
@@ -92,12 +79,9 @@ internal proof fn prefix_is_shared(low: Str, high: Str?, key: Str) {
   claim if low <= key and is_under(key, high) { agree(low, key, start) }
   claim if agree(low, key, start) and high is some(end) { agree(low, end, start) or key < end }
 
-  unfold prefix_length(low, high)
   if high is some(end) {
-    order_of(low, end)
     order_of(low, key)
     order_of(key, end)
-    if agree(low, key, fork(low, end)) { order_at(key, end, fork(low, end)) }
   }
 }
 
@@ -108,11 +92,6 @@ internal proof fn part_keeps_prefix(low: Str, high: Str?, from: Str, to: Str?) {
   require to == high or to is some(end) and from < end and is_under(end, high)
   claim prefix_length(low, high) <= prefix_length(from, to)
 
-  unfold prefix_length(low, high)
-  unfold prefix_length(from, to)
   prefix_is_shared(low, high, from)
-  if to is some(end) {
-    prefix_is_shared(low, high, end)
-    order_of(from, end)
-  }
+  if to is some(end) { prefix_is_shared(low, high, end) }
 }

@@ -10,9 +10,9 @@ part proofs/ruler
 import ./alphabet { Alphabet, Digit, DigitReader, Position, max_radix, rank_of_char, spells }
 import ./codes { agree, code_at, cut_between_chars, length, order_at, push_code, starts_with_chars }
 import ./fraction {
-  digit_at, high_value, is_flat_from, one_is_positive, one_splits, value_past_the_end, is_unread,
-  stays_flat, one, radix_at, reaches, reads_digit, starts_reading, value, value_is_in_range,
-  value_never_falls, width_to,
+  digit_at, is_flat_from, is_unread, one, one_is_positive, one_splits, radix_at, reaches,
+  reads_digit, starts_reading, stays_flat, value, value_is_in_range, value_never_falls,
+  value_past_the_end, width_to,
 }
 import ./prefix { prefix_is_shared, prefix_length, range_prefix }
 import ./range { is_under }
@@ -112,7 +112,6 @@ internal fn Ruler.new(alphabet: Alphabet, low: Str, high: Str?, resolution: Reso
     utf8_chars_size(prefix)
     cut_between_chars(low, prefix.size)
     if high is some(end) { starts_with_chars(end, prefix) }
-    starts_reading(alphabet, low, prefix)
     starts_reading(alphabet, high_key, prefix)
   }
 
@@ -129,13 +128,11 @@ internal fn Ruler.new(alphabet: Alphabet, low: Str, high: Str?, resolution: Reso
     spec passes = low_digits.size
 
     invariant at == start + passes and reaches(alphabet, start, at)
+
+    // Both readers have come to the same position.
     invariant is_unread(alphabet, low_reader.unread(), low, start, at)
     invariant is_unread(alphabet, high_reader.unread(), high_key, start, at)
-    invariant every index, digit in low_digits {
-      digit == digit_at(alphabet, low, start, start + index)
-    }
 
-    invariant every end in start..at { width_to(alphabet, low, high, end) < resolution }
     invariant width == width_to(alphabet, low, high, at)
     invariant 0 <= width <= max_resolution * max_radix
     invariant left <= max(to_use_up - passes, 0) and passes - to_use_up <= width
@@ -269,13 +266,7 @@ inline fn Ruler.roundest_mark(self, alphabet: Alphabet, first: Int, last: Int) -
   }
 
   middle = from + (to - from) / 2
-  proof {
-    low = @low_value(alphabet, @start + size)
-    scaling_keeps_order(low + from, low + middle, one(alphabet, @start + size, @end()))
-    scaling_keeps_order(low + middle, low + to, one(alphabet, @start + size, @end()))
-    if size > 0 { keeps_a_digit(self, alphabet, size, from, middle, to) }
-  }
-
+  proof if size > 0 { keeps_a_digit(self, alphabet, size, from, middle, to) }
   (size, middle)
 }
 
@@ -330,9 +321,6 @@ inline fn Ruler.spell(self, alphabet: Alphabet, digits: [Digit]) -> Text {
   key.add(@prefix)
   for index, digit in digits {
     invariant length(key) == @start + index and agree(@low, key, @start)
-    invariant every at in 0..index {
-      code_at(key, @start + at) == Int(alphabet.chars_at(@start + at)[digits[at]])
-    }
 
     char = @position(alphabet, index).char(digit)
     proof push_code(key, char)

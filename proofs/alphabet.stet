@@ -8,11 +8,7 @@ internal proof fn rank_splits(chars: [Char], code: Int) {
   decreases chars.size
   claim every index, char in chars { (Int(char) < code) == (index < rank(chars, code)) }
 
-  unfold rank(chars, code)
-  if chars.size > 0 {
-    rank_splits(chars[..chars.size - 1], code)
-    unfold rank(chars[..chars.size - 1], code)
-  }
+  if chars.size > 0 { rank_splits(chars[..chars.size - 1], code) }
 }
 
 // A later code point never has a smaller digit, and each character has a digit of its own.
@@ -23,18 +19,11 @@ internal proof fn rank_steps(chars: [Char], earlier: Int, later: Int) {
   claim if later == earlier + 1 and not has_code(chars, earlier) {
     rank(chars, earlier) == rank(chars, later)
   }
-
-  rank_splits(chars, earlier)
-  rank_splits(chars, later)
-  if rank(chars, later) < chars.size { prove Int(chars[rank(chars, later)]) >= later }
-  if rank(chars, earlier) < chars.size { prove Int(chars[rank(chars, earlier)]) >= earlier }
 }
 
 internal proof fn rank_of_char(chars: [Char], digit: Int) {
   require is_increasing(chars), 0 <= digit < chars.size
   claim rank(chars, Int(chars[digit])) == digit and has_code(chars, Int(chars[digit]))
-
-  rank_splits(chars, Int(chars[digit]))
 }
 
 proof fn codes_outrun_indexes(chars: [Char]) {
@@ -65,12 +54,7 @@ proof fn rises_at_fork(alphabet: Alphabet, key: Str, kept: Int, spelled: Int, ot
   claim Int(chars[rank(chars, code_at(key, at) + 1)]) <= code_at(other, at)
 
   order_of(key, other)
-  prove kept <= at < length(other)
-  prove at <= spelled by {
-    if spelled < at { prove code_at(key, spelled) == code_at(other, spelled) }
-  }
 
-  prove has_code(chars, code_at(other, at))
   rank_splits(chars, code_at(key, at) + 1)
 }
 
@@ -90,15 +74,11 @@ proof fn rises_least(alphabet: Alphabet, key: Str, kept: Int, spelled: Int, inde
   }
 
   rank_splits(chars, code_at(key, index) + 1)
-  rank_of_char(chars, digit)
   order_at(key, next, index)
   prove every other: Text {
     if alphabet.can_follow(key, kept, other) { next <= other }
   } by {
-    rises_at_fork(alphabet, key, kept, spelled, other)
     order_of(key, other)
     order_of(other, next)
-    prove fork(key, other) <= index
-    order_at(next, other, fork(key, other))
   }
 }

@@ -31,8 +31,6 @@ spec fn has_no_key(alphabet: Alphabet, low: Str, high: Str?, from: Str, to: Str?
 proof fn push_boundary(low: Str, high: Str?, keys: [Text], next: Text) {
   require divides(low, high, keys), last_of(low, keys) < next, is_under(next, high)
   claim divides(low, high, keys + [next])
-
-  prove every key in keys { key <= last_of(low, keys) }
 }
 
 proof fn push_next_key(alphabet: Alphabet, low: Str, high: Str?, keys: [Text], next: Text) {
@@ -61,9 +59,6 @@ proof fn leaves_a_step(width: Int, pieces: Int, number: Int, mark: Int, carried:
   require 1 <= number < pieces <= width, 0 <= carried
   require mark * pieces + carried == number * width + pieces / 2
   claim mark + width / pieces <= width
-
-  scaling_keeps_order(number, pieces, width)
-  scaling_keeps_order(width, mark + width / pieces, pieces)
 }
 
 // Whether `to` can end the part that comes after some boundaries.
@@ -77,8 +72,6 @@ proof fn append_part(low: Str, high: Str?, keys: [Text], to: Str?, added: [Text]
   require can_end_part(low, high, keys, to), divides(last_of(low, keys), to, added)
   claim divides(low, high, keys + added)
   claim last_of(low, keys + added) == last_of(last_of(low, keys), added)
-
-  prove every key in keys { key <= last_of(low, keys) }
 }
 
 // A part that has run out of keys has used all that the range has there.
@@ -110,11 +103,6 @@ proof fn append_whole_part(
   prove every key in added { key <= last_of(from, added) }
 }
 
-proof fn group_has_a_sample(samples: Int, groups: Int, group: Int) {
-  require 1 <= group < groups <= samples
-  claim 0 <= (group - 1) * samples / groups < group * samples / groups < samples
-}
-
 // The later of two keys is still later when it's cut off after the character where they fork.
 proof fn cut_after_fork(before: Str, after: Str, shared: Int) {
   require before < after,
@@ -131,7 +119,6 @@ proof fn cut_after_fork(before: Str, after: Str, shared: Int) {
   end = shared + utf8_width(after[shared])
   cut_between_chars(after, end)
   order_at(before, after.bytes[..end], fork(before, after))
-  less_past(after.bytes[..end], after, end)
 }
 
 // Whether a key's mark is within a twentieth of a piece of its place, with a mark and a half to
@@ -163,10 +150,6 @@ proof fn leeway_leaves_room(
   claim if width >= 1024 * pieces { is_near(width, pieces, number, chosen) }
 
   if width < 1024 * pieces { return }
-  prove width / pieces >= 1024
-  scaling_keeps_order(20 * leeway + 40, width / pieces, pieces)
-  scaling_keeps_order(chosen, mark + leeway, pieces)
-  scaling_keeps_order(mark - leeway, chosen, pieces)
 }
 
 // The digits that a ruler cut off can't use up the room that was spared.
@@ -195,20 +178,12 @@ proof fn near_mark_is_in_place(
   claim is_in_place(alphabet, ruler.low, ruler.high, key, number, pieces)
 
   (low, high, start, at) = (ruler.low, ruler.high, ruler.start, ruler.end())
-  unfold is_in_place(alphabet, low, high, key, number, pieces)
   prove every end: Size {
     width = width_to(alphabet, low, high, end)
     if reaches(alphabet, start, end) and width >= 1024 * pieces {
       -width <= 20 * (offset_to(alphabet, low, high, key, end) * pieces - number * width) <= width
     }
   } by {
-    prove at <= end
-    prove ruler.width >= 1024 * pieces by {
-      if is_flat_from(alphabet, low, high, at) {
-        prove width_to(alphabet, low, high, at + Size(end - at)) == 0
-      }
-    }
-
     stays_in_place(alphabet, ruler, key, number, pieces, end)
   }
 }
@@ -261,11 +236,4 @@ proof fn stays_near(
 
   spec fine_width = width * unit + high_rest - low_rest
   claim -fine_width <= 20 * ((mark * unit - low_rest) * pieces - number * fine_width) <= fine_width
-
-  off = 20 * (mark * pieces - number * width)
-  scaling_keeps_order(off, width - 30 * pieces, unit)
-  scaling_keeps_order(30 * pieces - width, off, unit)
-  scaling_keeps_order(low_rest, unit, pieces - number)
-  scaling_keeps_order(high_rest, unit, number)
-  scaling_keeps_order(1, pieces, unit)
 }

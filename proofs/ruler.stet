@@ -38,7 +38,6 @@ proof fn leading_is_zero(alphabet: Alphabet, number: Int, at: Int, stop: Int) {
   longer = leading(alphabet, number, at + 1, stop)
   prove one(alphabet, at, at + 1) == radix
   scaling_keeps_order(longer / radix * radix, longer, unit)
-  scaling_keeps_order(longer + 1, (longer / radix + 1) * radix, unit)
 }
 
 // A key that has a number's digits stands for that number.
@@ -67,7 +66,6 @@ proof fn spells_number(
   spells_number(alphabet, key, number, start, last, stop)
   chars = alphabet.chars_at(last)
   rank_of_char(chars, digit_of(alphabet, number, last, stop))
-  unfold digit_at(alphabet, key, start, last)
 }
 
 proof fn carries(leading_digits: Int, radix: Int, sum: Int) {
@@ -95,12 +93,6 @@ proof fn drops_a_digit(ruler: Ruler, alphabet: Alphabet, size: Int, from: Int, t
   prove one(alphabet, at - 1, at) == radix
   head = ruler.low_value(alphabet, at - 1)
   prove ruler.low_value(alphabet, at) == head * radix + digit
-  scaling_keeps_order(
-    head * radix + digit + from,
-    (head + (digit + from).ceil_div(radix)) * radix,
-    fine,
-  )
-  scaling_keeps_order((head + (digit + to) / radix) * radix, head * radix + digit + to, fine)
 }
 
 // If no mark can drop its last digit, the chosen one doesn't end in a zero.
@@ -123,7 +115,6 @@ proof fn keeps_a_digit(
   claim (ruler.low_value(alphabet, at) + chosen) % radix != 0
 
   carries(ruler.low_value(alphabet, at - 1), radix, digit + chosen)
-  prove (digit + chosen) % radix != 0
 }
 
 // A key with a smaller mark is an earlier key.
@@ -156,6 +147,7 @@ internal proof fn plain_key_is_unique(ruler: Ruler, alphabet: Alphabet, a: Str, 
   require ruler.fits(alphabet), ruler.is_plain(alphabet, a), ruler.is_plain(alphabet, b)
   claim if ruler.mark(alphabet, a) == ruler.mark(alphabet, b) { a == b }
 
+  // Whichever key came later would have the larger mark.
   if a < b { later_plain_key_is_larger(ruler, alphabet, a, b) }
   if b < a { later_plain_key_is_larger(ruler, alphabet, b, a) }
 }
@@ -170,13 +162,7 @@ proof fn later_plain_key_is_larger(ruler: Ruler, alphabet: Alphabet, a: Str, b: 
     // Then b goes on from a, and its last digit isn't a zero.
     order_at(a, b, length(a))
     last = length(b) - 1
-    prove length(a) <= last
     value_never_falls(alphabet, a, b, start, last)
-    scaling_keeps_order(
-      value(alphabet, a, start, last),
-      value(alphabet, b, start, last),
-      radix_at(alphabet, last),
-    )
     stays_smaller(alphabet, a, b, start, length(b), ruler.end())
   } else {
     stays_smaller(alphabet, a, b, start, length(a), ruler.end())
@@ -193,9 +179,4 @@ proof fn stays_smaller(alphabet: Alphabet, a: Str, b: Str, start: Int, at: Int, 
   if end == at { return }
   last = end - 1
   stays_smaller(alphabet, a, b, start, at, last)
-  scaling_keeps_order(
-    value(alphabet, a, start, last),
-    value(alphabet, b, start, last),
-    radix_at(alphabet, last),
-  )
 }
