@@ -51,3 +51,23 @@ test "it finds what trying every spelling finds" (seed: u64) {
     expect between(case.scheme.alphabet(), case.low, case.high) == expected
   }
 }
+
+test "between long bounds over a large alphabet, no shorter key would do" (seed: u64) {
+  var rng = random.new(seed)
+  case = model.random_large_case(edit rng)
+  found = between(case.scheme.alphabet(), case.low, case.high)
+  expect (found is none) == case.keys_inside(keys => not keys.is_empty()).is_empty()
+  key = found else return
+  expect case.is_inside(key) and case.spells(key)
+  if case.ends_in_zero(key) { return }
+
+  // If any shorter key is inside, so is one that leaves the low bound at its last character.
+  chars = case.low.char_list()
+  for size in case.prefix().char_count()..min(key.char_count() - 1, chars.size + 1) {
+    stem = chars[..size].map(char => "{char}").join("")
+    for char in case.scheme.chars_at(size)[1..] {
+      other = "{stem}{char}"
+      expect not (case.is_inside(other) and case.spells(other))
+    }
+  }
+}

@@ -89,3 +89,23 @@ test "boundaries keep to the alphabet if the bounds and the samples do" (seed: u
     expect keys.size == min(wanted - 1, case.keys_inside(found => found.size >= wanted).size)
   }
 }
+
+test "long samples get equal shares, between boundaries that are as short as can be" (seed: u64) {
+  var rng = random.new(seed)
+  case = model.random_large_case(edit rng)
+  samples = case.random_long_keys(edit rng, 30)
+  inside = Set.of(samples.filter(key => key == case.low or case.is_inside(key))).keys().sorted()
+  if inside.size < 2 { return }
+
+  wanted = rng.between(2, inside.size)
+  pieces = split(case.scheme.alphabet(), Range(case.low, case.high), wanted, samples)
+  expect pieces.size == wanted
+  for index, piece in pieces {
+    held = inside.filter(key => piece.has(key))
+    expect inside.size / wanted <= held.size <= inside.size.ceil_div(wanted)
+    if index > 0 {
+      before = inside[inside.count(key => key < piece.low) - 1]
+      expect piece.low.char_count() == before.common_prefix(held[0]).char_count() + 1
+    }
+  }
+}
