@@ -76,21 +76,39 @@ These are from bench/main.stet, on one core, with keys of 24 bytes.
 | A million estimates | 0.03 s |
 
 ## How sure it is
-**Proved,** for every call that returns:
+Below, a key *exists* if it's strictly between the bounds, and the alphabet spells all of it after
+the start that the range's keys share.
+
+**Proved,** for every alphabet and for keys of any length, in the alphabet or not:
+- No call panics, overflows or loops forever. That leaves out running out of memory, and passing a
+  `pieces` below 1, which is checked in your own code.
+- Boundaries are strictly increasing in byte order, and strictly between the bounds.
 - The pieces of `split` start at the low bound, end at the high one, and meet end to end. Every key
   in the range is in exactly one piece, and no other key is in any. No piece is empty unless the
-  range is. This rests on the first check below.
+  range is.
+- There are never more pieces than were asked for, and fewer only if every key that exists is
+  already a boundary.
+- Without samples, every boundary is a key that exists, and is within a twentieth of a piece of its
+  place. That distance is proved for up to 2^31 pieces, where the alphabet has enough positions to
+  make a piece 1,024 units of its last digit wide.
+- `between` returns a key that exists, and none only if there's no such key.
+- Progress stays between 0 and 1, and never falls as the key advances. It's 1 from the high bound
+  on, and otherwise 0 up to the low bound. Inside the range it's the key's share of the way, in at
+  least 2^41 steps, unless the alphabet's positions run out or the bounds are the same fraction.
+- An alphabet has just the characters that it was given. It's refused exactly when a position has
+  none, or the part that repeats has fewer than two.
 - `Range` and `between` refuse bounds exactly when they're reversed.
-- Progress is 1 from the high bound on, and otherwise 0 up to the low bound.
 
-**Checked on every call,** which would panic rather than return a wrong answer:
-- Boundaries are strictly increasing and strictly between the bounds, and make no more pieces than
-  were asked for.
-- A key from `between` is strictly between its bounds.
+The claims are in keyrange.stet, gauge.stet, alphabet.stet and range.stet. What they mean by a key's
+fraction is defined in fraction.stet, and by the shared start in prefix.stet. None of them rests on
+a check at run time.
 
-**Only tested,** against a plain model that uses big integers and tries every spelling, and at large
-sizes in test/large.stet:
-- Progress inside the range is accurate, stays between 0 and 1, and never falls.
-- There are fewer pieces only if the keys run out, pieces are even, and boundaries are short.
-- `between` finds the shortest key, and finds one whenever there is one.
-- Those checks never fire, and the arithmetic never overflows.
+**Only tested,** by examples, against a plain model that uses big integers and tries every spelling,
+and at large sizes in test/large.stet:
+- With samples, pieces get equal shares of them, and boundaries keep to the alphabet if the bounds
+  and the samples do. With more pieces than samples, each sample's part is divided evenly, and the
+  earlier parts take any pieces that are left over.
+- Pieces are even where the alphabet has too few positions for the proof above.
+- Boundaries are short, and the key from `between` is the shortest, and then the middle one.
+- Keys that end in their position's first character are the last resort.
+- `split` cuts at the very keys that `boundaries` returns.

@@ -3,6 +3,7 @@
 
 pub module
 
+// This covers every module of the package, so each `panic` in them is proved to be unreachable.
 must not panic
 
 import ./alphabet as alphabets
@@ -46,6 +47,7 @@ pub fn split(
     every piece in result { piece.has(piece.low) }
   }
 
+  // Without samples, the pieces are equally wide.
   claim if samples.is_empty() and pieces <= 1 << 31 {
     every index in 1..result.size {
       is_in_place(alphabet, range.low, range.high, result[index].low, index, pieces)

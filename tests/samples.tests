@@ -100,6 +100,8 @@ test "long samples get equal shares, between boundaries that are as short as can
   wanted = rng.between(2, inside.size)
   pieces = split(case.scheme.alphabet(), Range(case.low, case.high), wanted, samples)
   expect pieces.size == wanted
+  expect pieces[1..].map(piece => piece.low)
+    == boundaries(case.scheme.alphabet(), Range(case.low, case.high), wanted, samples)
   for index, piece in pieces {
     held = inside.filter(key => piece.has(key))
     expect inside.size / wanted <= held.size <= inside.size.ceil_div(wanted)
