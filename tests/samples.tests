@@ -43,6 +43,20 @@ test "a part with too few keys gives its share to the others, on either side" {
   expect boundaries(decimal, Range("1", "20"), 4, ["19", "2"]).size == 3
 }
 
+test "a share that a part has no keys for is spread evenly over the other parts" {
+  decimal = Alphabet(keyrange.decimal)
+  expect boundaries(decimal, Range("1", "20"), 4, ["19", "2"]) == ["133", "167", "2"]
+
+  // Nothing lies between "5" and "50", so the parts on either side get five pieces each.
+  expect boundaries(decimal, Range.all(), 11, ["4", "5", "50"])
+    == ["1", "2", "3", "4", "5", "50", "6", "7", "8", "9"]
+
+  // No key comes after "ö", so the other three parts get six pieces each.
+  names = ["anna", "mark", "émile", "östen"]
+  expect boundaries(Alphabet(keyrange.lowercase), Range.all(), 19, names)[..12]
+    == ["b", "c", "d", "e", "f", "g", "ie", "ki", "mn", "or", "qv", "t"]
+}
+
 test "samples never cost a piece, and are shared out equally" (seed: u64) {
   var rng = random.new(seed)
   for _ in 0..10 {
