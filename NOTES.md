@@ -29,7 +29,8 @@
 - Repeated samples count once, and samples outside the range are ignored. A single sample changes
   nothing.
 - With more pieces than samples, each sample gets a part of the range, and each part is divided
-  evenly. The earlier parts take any pieces that are left over.
+  evenly. The earlier parts take any pieces that are left over. If a part has too few keys for its
+  share, all the other parts share the rest in the same way.
 - When a range has fewer distinct fractions than pieces, keys that end in their position's first
   character make up the number, lowest first.
 - Progress moves in steps of at most 2^-41, unless the alphabet's positions run out first. It can

@@ -172,10 +172,9 @@ internal fn by_samples(
     spec previous = first
   }
 
-  // A part with too few keys passes its share on to the later parts. If they can't take it either,
-  // it's offered to every part again, so that no key is left unused.
-  boundaries = subdivide(alphabet, range, boundaries, pieces, :equal)
-  subdivide(alphabet, range, boundaries, pieces, :all)
+  if groups == pieces { return boundaries }
+  parts = divide_parts(alphabet, range, boundaries, pieces - groups)
+  join_parts(alphabet, range, boundaries, parts)
 }
 
 // A short key that's after `before`, and no later than `after`.
@@ -199,56 +198,90 @@ fn separator(alphabet: Alphabet, before: Str, after: Str) -> Text {
   shortest
 }
 
-// How many of the missing boundaries to try for in a part: an equal share with the parts after it,
-// rounded up, or all of them.
-type Share = equal | all
+// The boundaries inside one sample's part of a range. It's full if it has no key left to add.
+type Part { boundaries: List<Text> = [], is_full: Bool = false }
 
-// Adds boundaries inside the existing parts, from left to right, until there are enough pieces.
-fn subdivide(
-  alphabet: Alphabet,
-  range: Range,
-  take existing: List<Text>,
-  pieces: PieceCount,
-  share: Share,
-) -> List<Text> {
-  proved require existing.size < pieces, divides(range.low, range.high, existing)
-  claim result.size < pieces and divides(range.low, range.high, result)
-  claim if share is :all and result.size < pieces - 1 {
-    has_every_key(alphabet, range.low, range.high, result)
+// Shares `extra` boundaries between the parts that the separators make, and divides each part
+// evenly. Every part that has the keys gets the same number, except that the earlier ones take the
+// remainder.
+fn divide_parts(alphabet: Alphabet, range: Range, separators: [Text], extra: Int) -> List<Part> {
+  proved require 0 <= extra < Int.max_value(), divides(range.low, range.high, separators)
+  claim are_parts(alphabet, range, separators, result)
+  claim boundary_count(result) <= extra
+  claim if boundary_count(result) < extra { result.all(part => part.is_full) }
+
+  var parts = List.filled(separators.size + 1, Part {}), missing = extra, open = parts.size
+
+  // Each round offers the open parts an equal share of what's still missing. If they all take it,
+  // one more round hands out the remainder. It's proved that `extra` rounds are enough, and
+  // counting them lets `stet add` see that the loop ends.
+  for round in 0..extra {
+    invariant are_parts(alphabet, range, separators, parts)
+    invariant missing >= 0 and boundary_count(parts) + missing == extra
+    invariant open == parts.count(part => not part.is_full)
+    invariant open == 0 or missing <= extra - round
+
+    if missing == 0 or open == 0 { break }
+    spec was_missing = missing
+    share = max(missing / open, 1)
+    for index in 0..parts.size {
+      invariant are_parts(alphabet, range, separators, parts)
+      invariant missing >= 0 and boundary_count(parts) + missing == extra
+      invariant open == parts.count(part => not part.is_full)
+
+      // A round places a boundary, unless it finds that every part is full.
+      invariant missing < was_missing
+        or missing == was_missing and parts[..index].all(part => part.is_full)
+
+      if missing == 0 { break }
+      if parts[index].is_full { continue }
+
+      // The part is divided afresh, since adding to its old boundaries would make it uneven.
+      (low, high) = bounds_of_part(range.low, range.high, separators, index)
+      had = parts[index].boundaries.size
+      wanted = had + min(share, missing)
+      boundaries = evenly(alphabet, low, high, 1 + wanted)
+      is_full = boundaries.size < wanted
+      proof if is_full {
+        subset_is_no_longer(low, high, parts[index].boundaries, boundaries)
+      }
+
+      missing -= boundaries.size - had
+      if is_full { open -= 1 }
+      parts[index] = Part { boundaries, is_full }
+    }
   }
 
-  var missing = pieces - 1 - existing.size
-  if missing == 0 { return existing }
+  parts
+}
+
+// Lists the parts' boundaries in order, with the separators between them.
+fn join_parts(alphabet: Alphabet, range: Range, separators: [Text], parts: [Part]) -> List<Text> {
+  proved require divides(range.low, range.high, separators),
+    are_parts(alphabet, range, separators, parts)
+  spec are_full = parts.all(part => part.is_full)
+  claim result.size == separators.size + boundary_count(parts)
+    and divides(range.low, range.high, result)
+  claim if are_full { has_every_key(alphabet, range.low, range.high, result) }
 
   var boundaries = List<Text>()
-  for index in 0..=existing.size {
-    invariant missing >= 0 and boundaries.size + missing + existing.size - index == pieces - 1
+  for index in 0..=separators.size {
+    invariant boundaries.size == index + boundary_count(parts[..index])
     invariant divides(range.low, range.high, boundaries)
-    invariant last_of(range.low, boundaries) == last_of(range.low, existing[..index])
-    invariant if share is :all and missing > 0 {
-      has_keys_so_far(alphabet, range.low, range.high, boundaries)
+    invariant last_of(range.low, boundaries) == last_of(range.low, separators[..index])
+    invariant if are_full { has_keys_so_far(alphabet, range.low, range.high, boundaries) }
+
+    spec high = bounds_of_part(range.low, range.high, separators, index).1
+    added = parts[index].boundaries
+    proof {
+      append_part(range.low, range.high, boundaries, high, added)
+      if are_full {
+        append_whole_part(alphabet, range.low, range.high, boundaries, high, added)
+      }
     }
 
-    if missing > 0 {
-      (low, high) = bounds_of_part(range.low, range.high, existing, index)
-      wanted = match share {
-        :equal => missing.ceil_div(existing.size + 1 - index)
-        :all => missing
-      }
-
-      added = evenly(alphabet, low, high, 1 + wanted)
-      missing -= added.size
-      proof {
-        append_part(range.low, range.high, boundaries, high, added)
-        if share is :all and missing > 0 {
-          append_whole_part(alphabet, range.low, range.high, boundaries, high, added)
-        }
-      }
-
-      boundaries.append(added)
-    }
-
-    if index < existing.size { boundaries.push(existing[index]) }
+    boundaries.extend(added)
+    if index < separators.size { boundaries.push(separators[index]) }
   }
 
   boundaries

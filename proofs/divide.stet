@@ -61,6 +61,29 @@ proof fn leaves_a_step(width: Int, pieces: Int, number: Int, mark: Int, carried:
   claim mark + width / pieces <= width
 }
 
+// Whether each part is divided at keys that exist, and a full part at all of them.
+spec fn are_parts(alphabet: Alphabet, range: Range, separators: [Text], parts: [Part]) -> Bool {
+  parts.size == separators.size + 1 and every index, part in parts {
+    (low, high) = bounds_of_part(range.low, range.high, separators, index)
+    divides(low, high, part.boundaries)
+      and (every key in part.boundaries { exists_between(alphabet, low, high, key) })
+      and if part.is_full { has_every_key(alphabet, low, high, part.boundaries) }
+  }
+}
+
+spec fn boundary_count(parts: [Part]) -> Int { parts.sum(part => part.boundaries.size) }
+
+proof fn subset_is_no_longer(low: Str, high: Str?, subset: [Text], keys: [Text]) {
+  require divides(low, high, subset), divides(low, high, keys)
+  require every key in subset { keys.has(key) }
+  decreases keys.size
+  claim subset.size <= keys.size
+
+  if subset.size == 0 { return }
+  prove keys.has(subset[subset.size - 1])
+  subset_is_no_longer(low, high, subset[..subset.size - 1], keys[..keys.size - 1])
+}
+
 // Whether `to` can end the part that comes after some boundaries.
 spec fn can_end_part(low: Str, high: Str?, keys: [Text], to: Str?) -> Bool {
   (if high is some(end) { low <= end })

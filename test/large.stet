@@ -14,6 +14,7 @@ fn check(rule: Str, holds: Bool) {
 fn main() {
   many_pieces()
   many_samples()
+  many_full_parts()
   long_bounds()
   every_character()
 }
@@ -39,6 +40,15 @@ fn many_samples() {
     before = samples.partition_point(sample => sample < key)
     check("each piece has a thousand samples", before == (index + 1) * 1000)
   }
+}
+
+// Every key up to "9" is a sample, so the extra pieces have to pass over a million full parts.
+fn many_full_parts() {
+  alphabet = Alphabet.by_position(List.filled(6, keyrange.decimal))
+  var samples = keyrange.boundaries(alphabet, Range("", "9"), 2 * million)
+  samples.append(["", "9"])
+  spread = keyrange.boundaries(alphabet, Range.all(), samples.size + 2, samples)
+  check("the one part with room takes every share", spread.last_items(3) == ["9", "933", "967"])
 }
 
 fn long_bounds() {
