@@ -62,6 +62,17 @@ test "keys that end in zero are only used once the others have run out" {
   expect boundaries(Alphabet.by_position(["ab", "ab"]), Range.all(), 4) == ["ab", "b", "bb"]
 }
 
+test "a high bound that's longer than the alphabet leaves its own start to cut at" {
+  two_digits = Alphabet.by_position([keyrange.decimal, keyrange.decimal])
+  expect boundaries(two_digits, Range("1", "125"), 3) == ["11", "12"]
+
+  // Each of the 256 ways for a hash to start gets a piece of its own.
+  two_hex = Alphabet.by_position([keyrange.hex, keyrange.hex])
+  for index, piece in split(two_hex, Range("00000000", "ffffffff"), 256) {
+    expect piece.has("{index.hex(2)}777777")
+  }
+}
+
 test "there are as many pieces as asked for, or one more than there are keys" (seed: u64) {
   var rng = random.new(seed)
   for _ in 0..10 {
