@@ -85,6 +85,21 @@ test "there are as many pieces as asked for, or one more than there are keys" (s
   }
 }
 
+test "keys that end in zero only make up the number, lowest first" (seed: u64) {
+  var rng = random.new(seed)
+  for _ in 0..20 {
+    case = model.random_case(edit rng)
+    keys = case.keys_inside(found => found.count(key => not case.ends_in_zero(key)) > 30)
+    best = keys.filter(key => not case.ends_in_zero(key))
+    last_resorts = keys.filter(key => case.ends_in_zero(key)).sorted()
+    for wanted in 1..=30 {
+      chosen = boundaries(case.scheme.alphabet(), Range(case.low, case.high), wanted + 1)
+      expect chosen.filter(key => case.ends_in_zero(key))
+        == last_resorts.first_items(max(wanted - best.size, 0))
+    }
+  }
+}
+
 test "a boundary is near its place, and no shorter key is about as near" (seed: u64) {
   var rng = random.new(seed)
   case = model.random_case(edit rng)
