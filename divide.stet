@@ -40,7 +40,7 @@ fn evenly(alphabet: Alphabet, low: Str, high: Str?, pieces: PieceCount) -> List<
   if ruler.width >= pieces { return divide_width(alphabet, ruler, pieces) }
 
   // There are too few marks, so every one is used, and the keys between them make up the rest.
-  marks = if ruler.width == 0 { List<Text>() } else { divide_width(alphabet, ruler, ruler.width) }
+  marks = keys_of_marks(alphabet, ruler, high)
   var boundaries = List<Text>(), missing = pieces - 1 - marks.size
   for index in 0..=marks.size {
     invariant missing >= 0 and boundaries.size + missing + marks.size - index == pieces - 1
@@ -87,6 +87,34 @@ fn evenly(alphabet: Alphabet, low: Str, high: Str?, pieces: PieceCount) -> List<
   }
 
   boundaries
+}
+
+// The key of each mark after the low bound's. The high bound's mark was rounded, so its key may be
+// inside the range too, as "12" is when "125" is cut off after two digits.
+fn keys_of_marks(alphabet: Alphabet, ruler: Ruler, high: Str?) -> List<Text> {
+  proved require ruler.fits(alphabet), ruler.high == high
+  claim result.size <= ruler.width and divides(ruler.low, high, result)
+  claim every key in result { exists_between(alphabet, ruler.low, high, key) }
+
+  var keys = List<Text>(), digits = List<Digit>()
+  keys.reserve(ruler.width)
+  for mark in 1..ruler.width + 1 {
+    spec last = last_of(ruler.low, keys)
+
+    invariant keys.size < mark and divides(ruler.low, high, keys)
+    invariant agree(ruler.low, last, ruler.start) and ruler.mark(alphabet, last) < mark
+
+    if ruler.shortest_key(alphabet, mark, mark, edit digits) is some(key) and is_before(key, high) {
+      proof {
+        marks_keep_order(ruler, alphabet, last_of(ruler.low, keys), key)
+        mark_is_inside(ruler, alphabet, key)
+      }
+
+      keys.push(key)
+    }
+  }
+
+  keys
 }
 
 fn divide_width(alphabet: Alphabet, ruler: Ruler, pieces: PieceCount) -> List<Text> {
