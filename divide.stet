@@ -46,7 +46,6 @@ fn evenly(alphabet: Alphabet, low: Str, high: Str?, pieces: PieceCount) -> List<
     invariant missing >= 0 and boundaries.size + missing + marks.size - index == pieces - 1
     invariant divides(low, high, boundaries)
       and last_of(low, boundaries) == last_of(low, marks[..index])
-    invariant every key in boundaries { exists_between(alphabet, low, high, key) }
     invariant if missing > 0 { has_keys_so_far(alphabet, low, high, boundaries) }
 
     (start, end) = bounds_of_part(low, high, marks, index)
@@ -63,9 +62,7 @@ fn evenly(alphabet: Alphabet, low: Str, high: Str?, pieces: PieceCount) -> List<
       invariant if missing > 0 { has_keys_so_far(alphabet, low, high, boundaries) }
 
       proof {
-        push_boundary(low, high, boundaries, next)
         follows_in_range(alphabet, low, high, key)
-        push_next_key(alphabet, low, high, boundaries, next)
         prefix_is_shared(low, high, next)
       }
 
@@ -75,13 +72,8 @@ fn evenly(alphabet: Alphabet, low: Str, high: Str?, pieces: PieceCount) -> List<
     }
 
     proof follows_in_range(alphabet, low, high, key)
-    prove if missing > 0 { has_no_key(alphabet, low, high, key, end) }
     if index < marks.size {
-      proof {
-        push_boundary(low, high, boundaries, marks[index])
-        if missing > 0 { push_next_key(alphabet, low, high, boundaries, marks[index]) }
-      }
-
+      proof push_boundary(low, high, boundaries, marks[index])
       boundaries.push(marks[index])
     }
   }
@@ -105,11 +97,7 @@ fn keys_of_marks(alphabet: Alphabet, ruler: Ruler, high: Str?) -> List<Text> {
     invariant agree(ruler.low, last, ruler.start) and ruler.mark(alphabet, last) < mark
 
     if ruler.shortest_key(alphabet, mark, mark, edit digits) is some(key) and is_before(key, high) {
-      proof {
-        marks_keep_order(ruler, alphabet, last_of(ruler.low, keys), key)
-        mark_is_inside(ruler, alphabet, key)
-      }
-
+      proof marks_keep_order(ruler, alphabet, last, key)
       keys.push(key)
     }
   }
@@ -296,7 +284,6 @@ fn join_parts(alphabet: Alphabet, range: Range, separators: [Text], parts: [Part
   for index in 0..=separators.size {
     invariant boundaries.size == index + boundary_count(parts[..index])
     invariant divides(range.low, range.high, boundaries)
-    invariant last_of(range.low, boundaries) == last_of(range.low, separators[..index])
     invariant if are_full { has_keys_so_far(alphabet, range.low, range.high, boundaries) }
 
     spec high = bounds_of_part(range.low, range.high, separators, index).1

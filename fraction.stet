@@ -101,8 +101,6 @@ internal proof fn starts_reading(alphabet: Alphabet, key: Str, prefix: Str) {
   require key.starts_with(prefix)
   claim key.is_boundary(prefix.size)
   claim is_unread(alphabet, key.bytes[prefix.size..], key, length(prefix), length(prefix))
-
-  cut_between_chars(key, prefix.size)
 }
 
 // A DigitReader's digits are the key's.
@@ -256,7 +254,6 @@ internal proof fn later_digits_are_small(
   extra =
     value(alphabet, key, start, last) - value(alphabet, key, start, at) * one(alphabet, at, last)
   scaling_keeps_order(extra, one(alphabet, at, last), radix_at(alphabet, last))
-  unfold digit_at(alphabet, key, start, last)
 }
 
 internal proof fn later_high_digits_are_small(

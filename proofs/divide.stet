@@ -33,12 +33,6 @@ proof fn push_boundary(low: Str, high: Str?, keys: [Text], next: Text) {
   claim divides(low, high, keys + [next])
 }
 
-proof fn push_next_key(alphabet: Alphabet, low: Str, high: Str?, keys: [Text], next: Text) {
-  require has_keys_so_far(alphabet, low, high, keys)
-  require has_no_key(alphabet, low, high, last_of(low, keys), next)
-  claim has_keys_so_far(alphabet, low, high, keys + [next])
-}
-
 // `key_after` can reach each of the range's later keys.
 proof fn follows_in_range(alphabet: Alphabet, low: Str, high: Str?, from: Str) {
   spec start = prefix_length(low, high)
@@ -80,6 +74,8 @@ proof fn subset_is_no_longer(low: Str, high: Str?, subset: [Text], keys: [Text])
   claim subset.size <= keys.size
 
   if subset.size == 0 { return }
+
+  // The subset's last key is one of the keys, so its earlier ones are all before the last of those.
   prove keys.has(subset[subset.size - 1])
   subset_is_no_longer(low, high, subset[..subset.size - 1], keys[..keys.size - 1])
 }
