@@ -10,6 +10,15 @@
   copied from the bounds or a sample.
 - **How even, and how short?** The two pull against each other. A boundary may move by a twentieth
   of a piece to be shorter.
+- **Should a range that lies outside the alphabet be refused?** In lowercase, "user1000" to
+  "user9000" has no key that exists, and nor has "objects/" onward in hex. Without samples each comes
+  back as one piece, with no error, and its progress stays at 0 either way.
+- **Should a high bound be rounded up where the alphabet ends?** It's cut off, so with two hex
+  positions "ffffffff" counts as "ff", and the keys after "ff" have no width. In 128 pieces from
+  "00000000", the last is then half as large again as the others. Giving the alphabet a `rest`
+  avoids it.
+- **Should there be a limit on pieces?** There's none, so asking for billions stops the program when
+  its memory runs out. A limit would be a new failure for every caller to handle.
 
 ## Rules that must always hold
 1. Every key in my range is in exactly one piece, and no other key is in any.
@@ -32,7 +41,9 @@
   evenly. The earlier parts take any pieces that are left over. If a part has too few keys for its
   share, all the other parts share the rest in the same way.
 - When a range has fewer distinct fractions than pieces, keys that end in their position's first
-  character make up the number, lowest first.
-- Progress moves in steps of at most 2^-41, unless the alphabet's positions run out first. It can
-  reach 1 just before the high bound, and stays at 0 in a range whose bounds are the same fraction.
+  character make up the number, lowest first. With samples that goes for each part by itself, and a
+  boundary between two samples may end that way just to be shorter.
+- Progress moves in steps of at most 2^-41, unless the alphabet's positions run out first. It's
+  already 1 for a key that's the same fraction as the high bound, as all keys from "g" on are in hex
+  with no high bound. It stays at 0 in a range whose bounds are the same fraction.
 - Every position needs a character, and the part of an alphabet that repeats needs two.

@@ -63,7 +63,8 @@ all at once, so they have to fit in memory.
   "1" and "1000", so that range has at most three pieces.
 - **Keys needn't keep to the alphabet.** Every key is still in exactly one piece, and progress still
   never falls. But pieces and estimates are only as even as the real keys are spread over the
-  alphabet, so choose the narrowest one that fits.
+  alphabet, so choose the narrowest one that fits. If it spells no key in the range, as with
+  "user1000" to "user9000" in lowercase, you get one piece unless you give samples.
 
 ## Speed
 These are from bench/main.stet, on one core, with keys of 24 bytes.
@@ -106,9 +107,10 @@ a check at run time.
 **Only tested,** by examples, against a plain model that uses big integers and tries every spelling,
 and at large sizes in test/large.stet:
 - With samples, pieces get equal shares of them, and boundaries keep to the alphabet if the bounds
-  and the samples do. With more pieces than samples, each sample's part is divided evenly, and the
-  earlier parts take any pieces that are left over.
+  and the samples do. With more pieces than samples, each sample's part is divided evenly. The
+  parts get equal shares of the pieces as far as their keys allow, and the earlier ones take any
+  that are left over.
 - Pieces are even where the alphabet has too few positions for the proof above.
 - Boundaries are short, and the key from `between` is the shortest, and then the middle one.
-- Keys that end in their position's first character are the last resort.
+- Without samples, keys that end in their position's first character are the last resort.
 - `split` cuts at the very keys that `boundaries` returns.
