@@ -11,8 +11,8 @@
 - **How even, and how short?** The two pull against each other. A boundary may move by a twentieth
   of a piece to be shorter.
 - **Should a range that lies outside the alphabet be refused?** In lowercase, "user1000" to
-  "user9000" has no key that exists, and nor has "objects/" onward in hex. Without samples each comes
-  back as one piece, with no error, and its progress stays at 0 either way.
+  "user9000" has no key that exists, and nor has "objects/" onward in hex. Without samples, each
+  comes back as one piece, with no error. Its progress stays at 0, with samples or without.
 - **Should a high bound be rounded up where the alphabet ends?** It's cut off, so with two hex
   positions "ffffffff" counts as "ff", and the keys after "ff" have no width. In 128 pieces from
   "00000000", the last is then half as large again as the others. Giving the alphabet a `rest`
