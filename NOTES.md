@@ -1,49 +1,60 @@
 # Notes
 
 ## Open questions about the spec
-- **What are the sample keys for?** They're taken to show where the real keys lie, so pieces get
-  equal shares of the samples and not equal shares of the alphabet. Progress doesn't use them.
-- **Which keys "exist"?** Any text that the alphabet spells, however short, counts as a key. So with
-  three decimal positions, "1", "10" and "100" are three keys, and each can be a boundary.
-- **What of a key that the alphabet doesn't spell?** It's accepted as a bound, a sample or a scan's
-  position, since real directories hold odd names. A boundary can then begin with such characters,
-  copied from the bounds or a sample.
-- **How even, and how short?** The two pull against each other. A boundary may move by a twentieth
-  of a piece to be shorter.
-- **Should a range that lies outside the alphabet be refused?** In lowercase, "user1000" to
-  "user9000" has no key that exists, and nor has "objects/" onward in hex. Without samples, each
-  comes back as one piece, with no error. Its progress stays at 0, with samples or without.
-- **Should a high bound be rounded up where the alphabet ends?** It's cut off, so with two hex
-  positions "ffffffff" counts as "ff", and the keys after "ff" have no width. In 128 pieces from
-  "00000000", the last is then half as large again as the others. Giving the alphabet a `rest`
-  avoids it.
-- **Should there be a limit on pieces?** There's none, so asking for billions stops the program when
-  its memory runs out. A limit would be a new failure for every caller to handle.
+None.
 
 ## Rules that must always hold
 1. Every key in my range is in exactly one piece, and no other key is in any.
 2. Boundaries are strictly increasing in byte order, and lie strictly between my bounds.
 3. I get the number of pieces that I asked for, and fewer only when the keys have run out.
-4. The pieces are even: in width, or in their shares of my samples if I gave some.
+4. The pieces are even: in width, or in their shares of my samples' weight if I gave some. With at
+   least as many samples as pieces, no other split into that many has a lighter heaviest piece.
 5. A key between two others is really between them, and is found whenever there is one.
-6. Progress stays between 0 and 1, and never falls as the key advances.
+6. With any samples and weights, my progress stays between 0 and 1, and never falls as the key
+   advances.
+7. Weights never cost me a piece, or leave a gap or an overlap. Distinct samples of equal weight
+   give just the answers that plain ones do.
 
 ## Other rules
+- Any text that the alphabet spells, however short, counts as a key. So with three decimal
+  positions, "1", "10" and "100" are three keys, and each can be a boundary.
+- A key that the alphabet doesn't spell is accepted as a bound, a sample or a scan's position. A
+  boundary can then begin with such characters, copied from the bounds or a sample.
+- A boundary may move by a twentieth of a piece to be shorter.
+- A range that lies outside the alphabet, like "user1000" to "user9000" in lowercase, isn't refused.
+  Without samples it comes back as one piece, and its progress stays at 0.
+- A high bound is cut off where the alphabet ends, and isn't rounded up. With two hex positions,
+  "ffffffff" counts as "ff", and the keys after "ff" have no width.
+- There's no limit on pieces, so asking for billions stops the program when its memory runs out.
 - Equal bounds are an empty range. It splits into one empty piece, and progress is 1 at its bound.
 - The start that every key in a range shares is kept as it is, and needn't be in the alphabet. That
   includes the slash of a range like "logs/" to "logs0". Positions still count from the key's start.
 - If the bounds and the samples are in the alphabet after that start, so is every boundary.
 - A character outside its position's alphabet counts as the next one that's in it, and the rest of
   that key is ignored. So is whatever comes after an alphabet's last position.
-- Repeated samples count once, and samples outside the range are ignored. A single sample changes
-  nothing.
-- With more pieces than samples, each sample gets a part of the range, and each part is divided
-  evenly. The earlier parts take any pieces that are left over. If a part has too few keys for its
-  share, all the other parts share the rest in the same way.
 - When a range has fewer distinct fractions than pieces, keys that end in their position's first
   character make up the number, lowest first. With samples that goes for each part by itself, and a
   boundary between two samples may end that way just to be shorter.
-- Progress moves in steps of at most 2^-41, unless the alphabet's positions run out first. It's
-  already 1 for a key that's the same fraction as the high bound, as all keys from "g" on are in hex
-  with no high bound. It stays at 0 in a range whose bounds are the same fraction.
+- Without samples, progress moves in steps of at most 2^-41, unless the alphabet's positions run out
+  first. It's already 1 for a key that's the same fraction as the high bound, as all keys from "g"
+  on are in hex with no high bound. It stays at 0 in a range whose bounds are the same fraction.
 - Every position needs a character, and the part of an alphabet that repeats needs two.
+
+### Samples
+- Weighted samples with the same key become one, with their weights added. Plain samples weigh 1
+  each, and their repeats count once.
+- Samples outside the range are ignored. If fewer than two different keys remain, they change
+  nothing. "The total" is the weight of those that remain.
+- A weight below 1 is refused, and so is a list that totals more than 10^18, whether or not those
+  samples are in the range. A list with both faults is refused for its first weight below 1.
+- With no more pieces than samples, every piece holds a sample. Of the splits with the lightest
+  heaviest piece, the boundaries are chosen one at a time, from the first. Boundary j of n pieces
+  takes the latest possible gap that has at most j/n of the total before it, or else the earliest.
+- With more pieces than samples, each sample gets a part of the range, and one piece. Each further
+  piece goes to the part with the most weight per piece so far, the earlier on a tie, passing over
+  parts with no key left. Each part is divided evenly.
+- At a sample, progress reads the weight of the earlier samples plus half of its own, over the
+  total. Samples don't change it at or outside the bounds, so a sample at the low bound reads 0.
+- Between two neighbors (samples or bounds), progress goes from one's reading to the other's, in
+  proportion to the estimate without samples for a range with those two as its bounds. Readings may
+  be off by 10^-9.
