@@ -14,6 +14,7 @@ import ./prefix {
 }
 import ./range { Range, is_before, is_under }
 import ./ruler { Ruler, mark_is_inside, marks_keep_order, max_resolution }
+import ./tally { Tally }
 
 pub type PieceCount = Int where it >= 1
 
@@ -151,28 +152,22 @@ internal fn by_samples(
   alphabet: Alphabet,
   range: Range,
   pieces: PieceCount,
-  samples: [Str],
+  samples: Tally,
 ) -> List<Text> {
+  proved require samples.is_inside(range)
   claim result.size < pieces and divides(range.low, range.high, result)
   claim if result.size < pieces - 1 { has_every_key(alphabet, range.low, range.high, result) }
-  claim if samples.is_empty() {
+  claim if samples.keys.is_empty() {
     every key in result { exists_between(alphabet, range.low, range.high, key) }
   }
 
-  claim if samples.is_empty() and pieces <= 1 << 31 {
+  claim if samples.keys.is_empty() and pieces <= 1 << 31 {
     every index, key in result {
       is_in_place(alphabet, range.low, range.high, key, index + 1, pieces)
     }
   }
 
-  var keys = samples.filter(key => range.has(key))
-  keys.sort_by(key => key)
-  keys.dedup()
-  prove every key in keys { range.low <= key and is_under(key, range.high) }
-  prove every j in 0..keys.size {
-    every i in 0..j { keys[i] < keys[j] }
-  }
-
+  keys = samples.keys
   groups = min(pieces, keys.size)
   if groups <= 1 { return evenly(alphabet, range.low, range.high, pieces) }
 

@@ -13,6 +13,7 @@ import ./gauge as gauges
 import ./midpoint
 import ./prefix { exists_between, has_every_key }
 import ./range as ranges
+import ./tally { Tally }
 
 pub type Alphabet = alphabets.Alphabet
 pub type AlphabetError = alphabets.AlphabetError
@@ -87,7 +88,7 @@ pub fn boundaries(
     }
   }
 
-  divide.by_samples(alphabet, range, pieces, samples)
+  divide.by_samples(alphabet, range, pieces, Tally.plain(range, samples))
 }
 
 // Returns a short key that's strictly between two others, or none if the alphabet has no such key.

@@ -1,0 +1,91 @@
+// Puts a range's samples in order, and adds up their weights.
+
+import ./range { Range, is_under }
+
+// The most that a list of samples may weigh.
+internal const max_total = 1_000_000_000_000_000_000
+
+// A key, and the work that it stands for, such as rows or bytes.
+pub data Sample { key: Text, weight: Int }
+
+pub fn Sample.new(take key: Text, weight: Int) -> Sample { Sample { key, weight } }
+
+// `below_one` has the sample's index in the list that was given.
+pub type WeightError = below_one(Int) | total_too_large
+
+WeightError is Shown {
+  fn text(self) -> Text {
+    match self {
+      :below_one(index) => "sample {index} has a weight below 1"
+      :total_too_large => "the samples' weights total more than 10^18"
+    }
+  }
+}
+
+// The different keys of a range's samples, in order. Gap n comes after the first n keys, and
+// `sums[n]` is the weight before it. So the first sum is 0, and the last is the total.
+internal type Tally { internal readonly keys: List<Str>, internal readonly sums: List<Int> }
+  claim every j in 0..@keys.size {
+    every i in 0..j { @keys[i] < @keys[j] }
+  }
+  claim @sums.size == @keys.size + 1 and are_sums(@sums)
+
+// Whether these are the running totals of some weights that are allowed.
+internal spec fn are_sums(sums: [Int]) -> Bool {
+  sums.size >= 1
+    and sums[0] == 0
+    and (every sum in sums { 0 <= sum <= max_total })
+    and every j in 0..sums.size {
+      every i in 0..j { sums[i] < sums[j] }
+    }
+}
+
+// Each key weighs 1, however often it's repeated.
+internal fn Tally.plain(range: Range, samples: [Str]) -> Tally {
+  var keys = samples.filter(key => range.has(key))
+  keys.sort_by(key => key)
+  keys.dedup()
+  sums = List.filled_by(keys.size + 1, gap => gap)
+  Tally { keys, sums }
+}
+
+// A repeated key's weights are added. Samples outside the range are checked too, so that workers
+// who share a list all accept it or all refuse it.
+internal fn Tally.weighted(range: Range, samples: [Sample]) -> Tally fails WeightError {
+  check_weights(samples)
+
+  var inside = List<(Str, Int)>()
+  for sample in samples {
+    if range.has(sample.key) { inside.push((sample.key, sample.weight)) }
+  }
+
+  inside.sort_by(((key, _)) => key)
+  var keys = List<Str>(), sums = List<Int>(), total = 0
+  for (key, weight) in inside {
+    if keys.last() != key {
+      keys.push(key)
+      sums.push(total)
+    }
+
+    total += weight
+  }
+
+  sums.push(total)
+  Tally { keys, sums }
+}
+
+fn check_weights(samples: [Sample]) fails WeightError {
+  if samples.find_where(sample => sample.weight < 1) is some(index) { fail :below_one(index) }
+
+  var total = 0
+  for sample in samples {
+    if sample.weight > max_total - total { fail :total_too_large }
+    total += sample.weight
+  }
+}
+
+internal fn Tally.total(self) -> Int { @sums[@keys.size] }
+
+internal spec fn Tally.is_inside(self, range: Range) -> Bool {
+  every key in @keys { range.low <= key and is_under(key, range.high) }
+}
