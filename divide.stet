@@ -3,6 +3,7 @@
 part proofs/divide
 
 import ./alphabet { Alphabet, Digit }
+import ./balance { lightest_cuts }
 import ./codes { agree, char_at_offset, cut_between_chars, fork, length, order_at, order_of }
 import ./fraction {
   high_value, is_in_place, later_digits_are_small, later_high_digits_are_small, offset_to, one,
@@ -146,7 +147,7 @@ fn divide_width(alphabet: Alphabet, ruler: Ruler, pieces: PieceCount) -> List<Te
   boundaries
 }
 
-// Returns the boundaries of pieces that have equal shares of the range's samples. If there are more
+// Returns the boundaries of pieces that share the weight of the range's samples. If there are more
 // pieces than samples, each sample's part of the range is divided evenly in turn.
 internal fn by_samples(
   alphabet: Alphabet,
@@ -171,16 +172,11 @@ internal fn by_samples(
   groups = min(pieces, keys.size)
   if groups <= 1 { return evenly(alphabet, range.low, range.high, pieces) }
 
+  cuts = lightest_cuts(samples.sums, groups)
   var boundaries = List<Text>()
-  spec var previous = 0
   for group in 1..groups {
-    invariant 0 <= previous < keys.size and previous == (group - 1) * keys.size / groups
-    invariant last_of(range.low, boundaries) <= keys[previous]
-
-    first = Int(i128(group) * keys.size / groups)
-    boundary = separator(alphabet, keys[first - 1], keys[first])
-    boundaries.push(boundary)
-    spec previous = first
+    gap = cuts[group]
+    boundaries.push(separator(alphabet, keys[gap - 1], keys[gap]))
   }
 
   if groups == pieces { return boundaries }
