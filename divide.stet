@@ -13,6 +13,7 @@ import ./midpoint { key_between }
 import ./prefix {
   exists_between, has_every_key, part_keeps_prefix, prefix_is_shared, prefix_length, shared_prefix,
 }
+import ./queue { Queue, Turn }
 import ./range { Range, is_before, is_under }
 import ./ruler { Ruler, mark_is_inside, marks_keep_order, max_resolution }
 import ./tally { Tally }
@@ -24,6 +25,9 @@ const marks_per_piece = 1024
 
 // A boundary may move by one part in this many of a piece, to reach a shorter key.
 const leeway_parts = 20
+
+// A part that has been divided this often starts to look ahead. Equal weights seldom get that far.
+const exact_divisions = 3
 
 // Returns the boundaries of pieces that are equally wide. There are fewer than `pieces - 1` only if
 // they're all the keys that the alphabet spells between the bounds.
@@ -180,7 +184,7 @@ internal fn by_samples(
   }
 
   if groups == pieces { return boundaries }
-  parts = divide_parts(alphabet, range, boundaries, pieces - groups)
+  parts = divide_parts(alphabet, range, samples, boundaries, pieces - groups)
   join_parts(alphabet, range, boundaries, parts)
 }
 
@@ -205,57 +209,93 @@ fn separator(alphabet: Alphabet, before: Str, after: Str) -> Text {
   shortest
 }
 
-// The boundaries inside one sample's part of a range. It's full if it has no key left to add.
-type Part { boundaries: List<Text> = [], is_full: Bool = false }
+// One sample's part of a range, and its share of the extra boundaries. It holds more boundaries
+// than that if it has looked ahead. It's full once it has been offered one that it has no key for.
+type Part { share: Int = 0, boundaries: List<Text> = [], divisions: Int = 0, is_full: Bool = false }
 
-// Shares `extra` boundaries between the parts that the separators make, and divides each part
-// evenly. Every part that has the keys gets the same number, except that the earlier ones take the
-// remainder.
-fn divide_parts(alphabet: Alphabet, range: Range, separators: [Text], extra: Int) -> List<Part> {
-  proved require 0 <= extra < Int.max_value(), divides(range.low, range.high, separators)
+// Raises the share to `wanted`, or as near as the part's keys allow. It will never be asked for
+// more than `most`.
+fn Part.grow(edit self, alphabet: Alphabet, low: Str, high: Str?, wanted: Int, most: Int) {
+  if wanted > @boundaries.size {
+    // A heavy part can get its share one boundary at a time, and dividing it for each would take
+    // quadratic time. So one that keeps coming back finds out whether it has twice the keys.
+    ahead = if @divisions < exact_divisions { 0 } else { min(wanted, most - wanted) }
+    @boundaries = evenly(alphabet, low, high, 1 + wanted + ahead)
+    @divisions += 1
+  }
+
+  @share = min(wanted, @boundaries.size)
+  @is_full = @share < wanted
+}
+
+// Shares `extra` boundaries between the samples' parts, which the separators make, and divides each
+// part evenly. Each goes to the part with the most weight per piece so far, of those with a key
+// left.
+fn divide_parts(
+  alphabet: Alphabet,
+  range: Range,
+  samples: Tally,
+  separators: [Text],
+  extra: Int,
+) -> List<Part> {
+  proved require samples.keys.size == separators.size + 1,
+    divides(range.low, range.high, separators)
+  proved require 0 <= extra <= Int.max_value() - samples.keys.size
   claim are_parts(alphabet, range, separators, result)
   claim boundary_count(result) <= extra
   claim if boundary_count(result) < extra { result.all(part => part.is_full) }
 
-  var parts = List.filled(separators.size + 1, Part {}), missing = extra, open = parts.size
+  var parts = share_out(alphabet, range, samples, separators, extra)
+  for index in 0..parts.size {
+    if parts[index].boundaries.size == parts[index].share { continue }
 
-  // Each round offers the open parts an equal share of what's still missing. If they all take it,
-  // one more round hands out the remainder. It's proved that `extra` rounds are enough, and
-  // counting them lets `stet add` see that the loop ends.
-  for round in 0..extra {
-    invariant are_parts(alphabet, range, separators, parts)
-    invariant missing >= 0 and boundary_count(parts) + missing == extra
-    invariant open == parts.count(part => not part.is_full)
-    invariant open == 0 or missing <= extra - round
+    // The part is divided afresh, since dropping some of its boundaries would make it uneven.
+    (low, high) = bounds_of_part(range.low, range.high, separators, index)
+    parts[index].boundaries = evenly(alphabet, low, high, 1 + parts[index].share)
+  }
 
-    if missing == 0 or open == 0 { break }
-    spec was_missing = missing
-    share = max(missing / open, 1)
-    for index in 0..parts.size {
-      invariant are_parts(alphabet, range, separators, parts)
-      invariant missing >= 0 and boundary_count(parts) + missing == extra
-      invariant open == parts.count(part => not part.is_full)
+  parts
+}
 
-      // A round places a boundary, unless it finds that every part is full.
-      invariant missing < was_missing
-        or missing == was_missing and parts[..index].all(part => part.is_full)
+fn share_out(
+  alphabet: Alphabet,
+  range: Range,
+  samples: Tally,
+  separators: [Text],
+  extra: Int,
+) -> List<Part> {
+  proved require samples.keys.size == separators.size + 1,
+    divides(range.low, range.high, separators)
+  proved require 0 <= extra <= Int.max_value() - samples.keys.size
 
-      if missing == 0 { break }
-      if parts[index].is_full { continue }
+  var parts = List.filled(samples.keys.size, Part {}), queue = Queue()
+  for index in 0..parts.size {
+    queue.push(Turn { index, weight: samples.weight(index), pieces: 1 })
+  }
 
-      // The part is divided afresh, since adding to its old boundaries would make it uneven.
-      (low, high) = bounds_of_part(range.low, range.high, separators, index)
-      had = parts[index].boundaries.size
-      wanted = had + min(share, missing)
-      boundaries = evenly(alphabet, low, high, 1 + wanted)
-      is_full = boundaries.size < wanted
-      proof if is_full {
-        subset_is_no_longer(low, high, parts[index].boundaries, boundaries)
-      }
+  // The parts that aren't full have `open_extra` boundaries to share, and weigh `open_weight`.
+  var missing = extra, open_extra = extra, open_weight = samples.total()
 
-      missing -= boundaries.size - had
-      if is_full { open -= 1 }
-      parts[index] = Part { boundaries, is_full }
+  // Each turn places a boundary or finds a full part, so it's proved that there are enough.
+  // Counting them lets `stet add` see that the loop ends.
+  for turns in 0..extra + parts.size {
+    if missing == 0 { break }
+    turn = queue.pop() else break
+    (low, high) = bounds_of_part(range.low, range.high, separators, turn.index)
+    had = parts[turn.index].share
+
+    // One at a time, a part is sure to be offered its proportion, rounded down. So it can take all
+    // of that now, and no part ends up with a different share.
+    due = Int(i128(open_extra) * turn.weight / open_weight)
+    parts[turn.index].grow(alphabet, low, high, due.clamp(had + 1, had + missing), had + missing)
+
+    share = parts[turn.index].share
+    missing -= share - had
+    if parts[turn.index].is_full {
+      open_extra -= share
+      open_weight -= turn.weight
+    } else {
+      queue.push(Turn { ..turn, pieces: 1 + share })
     }
   }
 

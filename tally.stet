@@ -86,6 +86,12 @@ fn check_weights(samples: [Sample]) fails WeightError {
 
 internal fn Tally.total(self) -> Int { @sums[@keys.size] }
 
+internal fn Tally.weight(self, index: Int) -> Int {
+  proved require 0 <= index < @keys.size
+
+  @sums[index + 1] - @sums[index]
+}
+
 internal spec fn Tally.is_inside(self, range: Range) -> Bool {
   every key in @keys { range.low <= key and is_under(key, range.high) }
 }
