@@ -13,7 +13,7 @@ import ./gauge as gauges
 import ./midpoint
 import ./prefix { exists_between, has_every_key }
 import ./range as ranges
-import ./tally { Tally }
+import ./tally { Tally, are_allowed }
 
 pub type Alphabet = alphabets.Alphabet
 pub type AlphabetError = alphabets.AlphabetError
@@ -21,6 +21,8 @@ pub type Gauge = gauges.Gauge
 pub type PieceCount = divide.PieceCount
 pub type Range = ranges.Range
 pub type ReversedBounds = ranges.ReversedBounds
+pub type Sample = tally.Sample
+pub type WeightError = tally.WeightError
 
 // Characters for some common alphabets.
 pub const decimal = "0123456789"
@@ -89,6 +91,66 @@ pub fn boundaries(
   }
 
   divide.by_samples(alphabet, range, pieces, Tally.plain(range, samples))
+}
+
+// Like `split`, for samples that each stand for their own amount of work. With at least as many
+// samples as pieces, the heaviest piece is as light as it can be. With fewer, the heavier samples'
+// parts of the range get more pieces.
+//
+// A repeated key's weights are added, and samples outside the range are ignored. But every weight
+// has to be at least 1, and the whole list can't total more than 10^18.
+pub fn weighted_split(
+  alphabet: Alphabet,
+  range: Range,
+  pieces: PieceCount,
+  samples: [Sample],
+) -> List<Range> fails WeightError {
+  claim terminates
+  claim succeeds == are_allowed(samples)
+  claim if succeeds { 1 <= result.size <= pieces }
+  claim if succeeds {
+    result[0].low == range.low and result[result.size - 1].high == range.high
+  }
+
+  claim if succeeds {
+    every index in 1..result.size { result[index - 1].high == result[index].low }
+  }
+
+  claim if succeeds {
+    every key: Text { range.is_covered_at(key, result) }
+  }
+
+  claim if succeeds and range.has(range.low) {
+    every piece in result { piece.has(piece.low) }
+  }
+
+  // Weights never cost a piece.
+  claim if succeeds and result.size < pieces {
+    every key: Text {
+      if exists_between(alphabet, range.low, range.high, key) {
+        any piece in result { piece.low == key }
+      }
+    }
+  }
+
+  range.cut_at(weighted_boundaries(alphabet, range, pieces, samples))
+}
+
+// The keys at which `weighted_split` cuts the range.
+pub fn weighted_boundaries(
+  alphabet: Alphabet,
+  range: Range,
+  pieces: PieceCount,
+  samples: [Sample],
+) -> List<Text> fails WeightError {
+  claim terminates
+  claim succeeds == are_allowed(samples)
+  claim if succeeds { result.size < pieces and range.is_divided_by(result) }
+  claim if succeeds and result.size < pieces - 1 {
+    has_every_key(alphabet, range.low, range.high, result)
+  }
+
+  divide.by_samples(alphabet, range, pieces, Tally.weighted(range, samples))
 }
 
 // Returns a short key that's strictly between two others, or none if the alphabet has no such key.

@@ -22,6 +22,12 @@ WeightError is Shown {
   }
 }
 
+// Whether a list's weights are accepted.
+pub spec fn are_allowed(samples: [Sample]) -> Bool {
+  (every sample in samples { sample.weight >= 1 })
+    and samples.sum(sample => sample.weight) <= 1_000_000_000_000_000_000
+}
+
 // The different keys of a range's samples, in order. Gap n comes after the first n keys, and
 // `sums[n]` is the weight before it. So the first sum is 0, and the last is the total.
 internal type Tally { internal readonly keys: List<Str>, internal readonly sums: List<Int> }

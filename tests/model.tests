@@ -1,8 +1,8 @@
 // A slow, plain version of the rules, and random cases to try. It works on whole fractions as big
-// integers, and calls nothing of the package's except to build an Alphabet.
+// integers, and calls nothing of the package's except to build an Alphabet or a Sample.
 
 import big { Integer }
-import keyrange { Alphabet }
+import keyrange { Alphabet, Sample }
 import random { Rng }
 
 // An alphabet as its user would describe it. Each text is sorted, with no repeats.
@@ -184,4 +184,22 @@ pub fn Case.random_keys(self, edit rng: Rng, count: Int) -> List<Text> {
   }
 
   keys
+}
+
+// Gives each key a weight. They're often tied, and may be far apart or total nearly 10^18.
+pub fn weigh_at_random(edit rng: Rng, keys: [Text]) -> List<Sample> {
+  most = [2, 6, 100, 10.pow(18) / max(keys.size, 1)][rng.below(4)]
+  keys.map(key => Sample(key, if rng.chance(0.3) { 1 } else { rng.between(1, most) }))
+}
+
+// The samples that count: those in the range, in order, with one for each key.
+pub fn Case.remaining(self, samples: [Sample]) -> List<Sample> {
+  var weights = Map<Text, Int>()
+  for sample in samples {
+    if @is_inside(sample.key) or sample.key == @low and @low != @high {
+      weights.get_or_insert(sample.key, 0) += sample.weight
+    }
+  }
+
+  weights.map((key, weight) => Sample(key, weight)).sorted_by(sample => sample.key[..])
 }

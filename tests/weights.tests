@@ -1,0 +1,175 @@
+import keyrange { Alphabet, Range, Sample, split, weighted_boundaries, weighted_split }
+import random
+import ./model
+
+fn in_decimal(pieces: Int, pairs: [(Str, Int)], low: Str = "", high: Str? = none) -> List<Text> {
+  samples = pairs.map(((key, weight)) => Sample(key, weight))
+  weighted_boundaries(Alphabet(keyrange.decimal), Range(low, high), pieces, samples)
+}
+
+test "boundaries go where the weight is" {
+  expect in_decimal(2, [("1", 6), ("3", 2), ("5", 2), ("7", 2)]) == ["2"]
+  expect in_decimal(2, [("1", 7), ("3", 7), ("5", 7), ("7", 7)]) == ["4"]
+}
+
+test "repeats are added, and samples outside the range are ignored" {
+  expect in_decimal(2, [("1", 3), ("5", 2), ("3", 2), ("7", 2), ("1", 3), ("9", 50)], high: "8")
+    == ["2"]
+}
+
+test "fewer than two different samples change nothing" {
+  expect in_decimal(4, [], high: "8") == ["2", "4", "6"]
+  expect in_decimal(4, [("1", 3), ("1", 5), ("8", 2)], high: "8") == ["2", "4", "6"]
+}
+
+test "the heaviest piece is as light as it can be, and every piece holds a sample" {
+  expect in_decimal(3, [("1", 2), ("3", 3), ("5", 5), ("7", 1), ("9", 1)]) == ["4", "6"]
+  expect in_decimal(3, [("1", 20), ("3", 1), ("5", 1), ("7", 1), ("9", 1)]) == ["2", "4"]
+  expect in_decimal(3, [("1", 1), ("3", 1), ("5", 1), ("7", 1), ("9", 20)]) == ["6", "8"]
+}
+
+test "a further piece goes to the part with the most weight per piece, the earlier on a tie" {
+  expect in_decimal(6, [("2", 5), ("8", 1)]) == ["1", "2", "3", "4", "5"]
+  expect in_decimal(4, [("2", 2), ("8", 1)]) == ["16", "33", "5"]
+}
+
+test "a heavy part with no key left is passed over" {
+  expect in_decimal(4, [("19", 1), ("2", 100)], "1", "20") == ["133", "167", "2"]
+  expect in_decimal(Int.max_value(), [("1", 1), ("100", 10.pow(18) - 1)], "1", "10000")
+    == ["10", "100", "1000"]
+}
+
+test "a weight below 1 is refused, even outside the range or for one piece" {
+  (pieces, weight) = (each(1, 2), each(0, -1))
+  expect in_decimal(pieces, [("1", weight)]) fails keyrange.WeightError.below_one(0)
+  expect in_decimal(pieces, [("1", weight)], "2", "6") fails keyrange.WeightError.below_one(0)
+}
+
+test "the weights may total 10^18, and no more" {
+  expect in_decimal(2, [("1", 10.pow(18)), ("3", 1)]) fails keyrange.WeightError.total_too_large
+  expect in_decimal(2, [("1", 10.pow(18) - 1), ("3", 1)]) == ["2"]
+}
+
+test "directories of sizes 9 to 1, sampled equally, are shared evenly" {
+  var samples = List<Sample>()
+  for number in 0..1000 {
+    samples.append([Sample("a/{number.zero_pad(3)}", 9), Sample("b/{number.zero_pad(3)}", 1)])
+  }
+
+  pieces = weighted_split(Alphabet(keyrange.printable), Range.all(), 10, samples)
+  expect pieces.size == 10 and pieces.all(piece => weight_of(piece, samples) < 1009)
+}
+
+fn weight_of(piece: Range, samples: [Sample]) -> Int {
+  samples.sum(sample => if piece.has(sample.key) { sample.weight } else { 0 })
+}
+
+test "weights never cost a piece, or leave a gap or an overlap" (seed: u64) {
+  var rng = random.new(seed)
+  for _ in 0..10 {
+    case = model.random_case(edit rng)
+    (alphabet, range) = (case.scheme.alphabet(), Range(case.low, case.high))
+    (wanted, count) = (rng.between(1, 20), rng.below(40))
+    keys = case.random_keys(edit rng, count)
+    samples = model.weigh_at_random(edit rng, keys)
+    pieces = weighted_split(alphabet, range, wanted, samples)
+    expect pieces.size == split(alphabet, range, wanted, keys).size
+    expect pieces[1..].map(piece => piece.low)
+      == weighted_boundaries(alphabet, range, wanted, samples)
+    for key in keys + case.random_keys(edit rng, 10) {
+      expect pieces.count(piece => piece.has(key)) == Int(range.has(key))
+    }
+  }
+}
+
+test "distinct samples of equal weight give the pieces that plain ones do" (seed: u64) {
+  var rng = random.new(seed)
+  for _ in 0..10 {
+    case = model.random_case(edit rng)
+    (alphabet, range) = (case.scheme.alphabet(), Range(case.low, case.high))
+    keys = Set.of(case.random_keys(edit rng, 25)).keys()
+    (wanted, weight) = (rng.between(1, 30), rng.between(1, 10.pow(rng.below(17))))
+    expect weighted_split(alphabet, range, wanted, keys.map(key => Sample(key, weight)))
+      == split(alphabet, range, wanted, keys)
+  }
+}
+
+test "no other split has a lighter heaviest piece" (seed: u64) {
+  var rng = random.new(seed)
+  case = model.random_case(edit rng)
+  keys = case.random_keys(edit rng, 12)
+  samples = model.weigh_at_random(edit rng, keys)
+  weights = case.remaining(samples).map(sample => sample.weight)
+  for wanted in 1..=weights.size {
+    pieces = weighted_split(case.scheme.alphabet(), Range(case.low, case.high), wanted, samples)
+    loads = pieces.map(piece => weight_of(piece, samples))
+    expect loads.size == wanted and not loads.has(0)
+    expect loads.max() == lightest_heaviest(weights, wanted)
+  }
+}
+
+// Tries every split.
+fn lightest_heaviest(weights: [Int], pieces: Int) -> Int {
+  var best = weights.sum()
+  if pieces == 1 { return best }
+  for gap in 1..weights.size {
+    best = min(best, max(weights[..gap].sum(), lightest_heaviest(weights[gap..], pieces - 1)))
+  }
+
+  best
+}
+
+test "further pieces are dealt one at a time by weight, and each part is divided evenly" (
+  seed: u64,
+) {
+  var rng = random.new(seed)
+  for _ in 0..10 {
+    case = model.random_case(edit rng)
+    (alphabet, range) = (case.scheme.alphabet(), Range(case.low, case.high))
+    (extra, count) = (rng.between(1, 40), rng.below(30))
+    keys = case.random_keys(edit rng, count)
+    samples = model.weigh_at_random(edit rng, keys)
+    weights = case.remaining(samples).map(sample => sample.weight)
+    if weights.size < 2 { continue }
+
+    parts = split(alphabet, range, weights.size, keys)
+    rooms = parts.map(part => {
+      inner = model.Case { ..case, low: part.low, high: part.high }
+      inner.keys_inside(found => found.size >= extra).size
+    })
+
+    expect weighted_split(alphabet, range, parts.size + extra, samples)
+      == divide_each(alphabet, parts, deal(extra, weights, rooms))
+  }
+}
+
+test "a heavy part among many light ones takes their leftovers, and is still even" {
+  (alphabet, extra) = (Alphabet(keyrange.decimal), each(1..120))
+  samples = List.filled_by(40, index => Sample("{10 + 2 * index}", if index == 7 { 30 } else { 1 }))
+  parts = weighted_split(alphabet, Range.all(), 40, samples)
+  shares = deal(extra, samples.map(sample => sample.weight), List.filled(40, extra))
+  expect weighted_split(alphabet, Range.all(), 40 + extra, samples)
+    == divide_each(alphabet, parts, shares)
+}
+
+// Each part's number of pieces, where `rooms` has the number of keys inside each.
+fn deal(extra: Int, weights: [Int], rooms: [Int]) -> List<Int> {
+  var pieces = List.filled(rooms.size, 1)
+  for _ in 0..extra {
+    open = List.filled_by(rooms.size, at => at).filter(at => pieces[at] <= rooms[at])
+    var best = open.first() else break
+    for at in open {
+      if i128(weights[at]) * pieces[best] > i128(weights[best]) * pieces[at] { best = at }
+    }
+
+    pieces[best] += 1
+  }
+
+  pieces
+}
+
+fn divide_each(alphabet: Alphabet, parts: [Range], shares: [Int]) -> List<Range> {
+  var pieces = List<Range>()
+  for index, part in parts { pieces.append(split(alphabet, part, shares[index])) }
+  pieces
+}
