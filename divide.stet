@@ -14,7 +14,7 @@ import ./prefix {
   exists_between, has_every_key, part_keeps_prefix, prefix_is_shared, prefix_length, shared_prefix,
 }
 import ./queue { Queue, Turn }
-import ./range { Range, is_before, is_under }
+import ./range { Range, bounds_of_part, is_before, is_under }
 import ./ruler { Ruler, mark_is_inside, marks_keep_order, max_resolution }
 import ./tally { Tally }
 
@@ -331,13 +331,4 @@ fn join_parts(alphabet: Alphabet, range: Range, separators: [Text], parts: [Part
   }
 
   boundaries
-}
-
-// The bounds of one of the parts that some boundaries divide a range into.
-fn bounds_of_part(low: Str, high: Str?, boundaries: [Text], index: Int) -> (Str, Str?) {
-  proved require 0 <= index <= boundaries.size
-
-  from: Str = if index == 0 { low } else { boundaries[index - 1] }
-  to: Str? = if index == boundaries.size { high } else { boundaries[index] }
-  (from, to)
 }

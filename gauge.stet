@@ -5,27 +5,57 @@ import ./fraction {
   is_flat_from, offset_to, radix_at, value_is_in_range, value_never_falls, width_to,
 }
 import ./prefix { prefix_length }
+import ./profile { Profile, full_reading }
 import ./range { Range, is_before }
 import ./ruler { Ruler, max_resolution }
+import ./tally { Sample, Tally, WeightError, are_allowed }
 
-// The bounds are subtracted once, here, so that each estimate only has to read its key.
-pub type Gauge { alphabet: Alphabet, pub readonly range: Range, ruler: Ruler }
+// The bounds are subtracted once, here, so that each estimate only has to read its key. With
+// two or more samples in the range, there's a profile to read it against instead.
+pub type Gauge { alphabet: Alphabet, pub readonly range: Range, ruler: Ruler, profile: Profile? }
   claim @ruler.low == @range.low and @ruler.high == @range.high and @ruler.fits(@alphabet)
 
-pub fn Gauge.new(take alphabet: Alphabet, take range: Range) -> Gauge {
+// With samples, estimates follow them instead of the alphabet. They may come in any order. Repeats
+// count once, samples outside the range are ignored, and if fewer than two remain they change
+// nothing.
+pub fn Gauge.new(take alphabet: Alphabet, take range: Range, samples: [Str] = []) -> Gauge {
   claim terminates
   claim result.range == old range and identical(result.alphabet, old alphabet)
+  claim if samples.size < 2 { not result.follows_samples() }
 
   // It reads enough digits to tell 2^41 steps apart, unless more digits would add nothing.
   claim result.steps() >= 1 << 41
     or radix_at(alphabet, result.depth()) == 0
     or is_flat_from(alphabet, range.low, range.high, result.depth())
 
-  ruler = Ruler(alphabet, range.low, range.high, max_resolution)
-  Gauge { alphabet, range, ruler }
+  inside = Tally.plain(range, samples)
+  Gauge.following(alphabet, range, inside)
 }
 
-// The number of a key's characters that an estimate depends on.
+// The same for weighted samples, which are added up or refused as in `weighted_split`.
+pub fn Gauge.weighted(take alphabet: Alphabet, take range: Range, samples: [Sample]) -> Gauge
+    fails WeightError {
+  claim terminates
+  claim succeeds == are_allowed(samples)
+  claim if succeeds {
+    result.range == old range and identical(result.alphabet, old alphabet)
+  }
+
+  inside = Tally.weighted(range, samples)
+  Gauge.following(alphabet, range, inside)
+}
+
+fn Gauge.following(take alphabet: Alphabet, take range: Range, samples: Tally) -> Gauge {
+  proved require samples.is_inside(range)
+
+  ruler = Ruler(alphabet, range.low, range.high, max_resolution)
+  profile: Profile? = if samples.keys.size < 2 { none } else { Profile(alphabet, range, samples) }
+  Gauge { alphabet, range, ruler, profile }
+}
+
+pub spec fn Gauge.follows_samples(self) -> Bool { @profile is not none }
+
+// The number of a key's characters that an estimate depends on, without samples.
 pub spec fn Gauge.depth(self) -> Int { @ruler.end() }
 
 // The number of steps from the low bound to the high one.
@@ -36,27 +66,30 @@ pub spec fn Gauge.steps_to(self, key: Str) -> Int {
   offset_to(@alphabet, @range.low, @range.high, key, @depth())
 }
 
-// The share of the range that lies before a key, from 0 to 1. It never falls as the key advances.
-// A key just short of the high bound can read as 1, so use `Range.has` to tell when a scan is done.
+// The share of the range, or of its samples' weight, that lies before a key, from 0 to 1. It never
+// falls as the key advances. A key just short of the high bound can read as 1, so use `Range.has`
+// to tell when a scan is done.
 pub fn Gauge.progress(self, key: Str) -> F64 {
   claim terminates
   claim 0.0 <= result <= 1.0
   claim if not is_before(key, @range.high) { result == 1.0 }
   claim if key <= @range.low and is_before(key, @range.high) { result == 0.0 }
-  claim if @range.has(key) {
+  claim if @range.has(key) and not @follows_samples() {
     0 <= @steps_to(key) <= @steps() < 1 << 62
       and result == if @steps() == 0 { 0.0 } else { F64(@steps_to(key)) / F64(@steps()) }
   }
 
   if not is_before(key, @range.high) { return 1.0 }
-  proof if @range.low <= key {
-    value_is_in_range(@alphabet, @range.low, @range.high, key, @depth())
+  if key <= @range.low { return 0.0 }
+  if @profile is some(profile) {
+    return F64(profile.reading(@alphabet, key)) / F64(full_reading)
   }
 
+  proof value_is_in_range(@alphabet, @range.low, @range.high, key, @depth())
   proof if @steps() > 0 { shares_keep_order(0, 0, @steps()) }
 
   // A range has no width if the alphabet can't tell its keys apart.
-  if key <= @range.low or @ruler.width == 0 { return 0.0 }
+  if @ruler.width == 0 { return 0.0 }
   F64(@ruler.mark_of(@alphabet, key)) / F64(@ruler.width)
 }
 

@@ -73,3 +73,12 @@ internal fn Range.cut_at(self, boundaries: [Text]) -> List<Range> {
   pieces.push(Range { low, high: @high })
   pieces
 }
+
+// The bounds of one of the parts that some boundaries divide a range into.
+internal fn bounds_of_part(low: Str, high: Str?, boundaries: [Text], index: Int) -> (Str, Str?) {
+  proved require 0 <= index <= boundaries.size
+
+  from: Str = if index == 0 { low } else { boundaries[index - 1] }
+  to: Str? = if index == boundaries.size { high } else { boundaries[index] }
+  (from, to)
+}
