@@ -1,6 +1,6 @@
 // Times each call on large inputs.
 
-import keyrange { Alphabet, Gauge, Range }
+import keyrange { Alphabet, Gauge, Range, Sample }
 import random
 
 const million = 1_000_000
@@ -41,6 +41,25 @@ fn main() {
 
   gauge = Gauge(alphabet, range)
   time("a million estimates", () => keys.count(key => gauge.progress(key) < 0.5))
+
+  samples = keys.map(key => Sample(key, rng.between(1, 10.pow(12))))
+  for pieces in [1000, million / 2, million, 2 * million] {
+    time(
+      "{pieces.with_commas()} pieces from a million weights",
+      () => keyrange.weighted_split(alphabet, range, pieces, samples).size,
+    )
+  }
+
+  time(
+    "a gauge from a million weights",
+    () => Int(Gauge.weighted(alphabet, range, samples).progress("objects/4") < 0.5),
+  )
+  weighted = Gauge.weighted(alphabet, range, samples)
+  time(
+    "a million estimates from it, in order",
+    () => sorted.count(key => weighted.progress(key) < 0.5),
+  )
+  time("the same, in no order", () => keys.count(key => weighted.progress(key) < 0.5))
 
   close = Range("1{"f".repeat(million)}", "2")
   time("100 pieces between bounds of a megabyte", () => keyrange.split(alphabet, close, 100).size)

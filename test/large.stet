@@ -1,6 +1,6 @@
 // Tries sizes that generated tests never reach.
 
-import keyrange { Alphabet, Gauge, Range }
+import keyrange { Alphabet, Gauge, Range, Sample }
 import random
 
 const million = 1_000_000
@@ -15,6 +15,9 @@ fn main() {
   many_pieces()
   many_samples()
   many_full_parts()
+  many_weights()
+  one_heavy_part()
+  heavy_full_parts()
   long_bounds()
   every_character()
 }
@@ -49,6 +52,58 @@ fn many_full_parts() {
   samples.append(["", "9"])
   spread = keyrange.boundaries(alphabet, Range.all(), samples.size + 2, samples)
   check("the one part with room takes every share", spread.last_items(3) == ["9", "933", "967"])
+}
+
+fn many_weights() {
+  var rng = random.new(1), samples = List<Sample>()
+  for _ in 0..million {
+    samples.push(Sample(rng.next().hex(16), rng.between(1, 10.pow(12))))
+  }
+
+  alphabet = Alphabet(keyrange.hex)
+  keys = keyrange.weighted_boundaries(alphabet, Range.all(), 1000, samples)
+  gauge = Gauge.weighted(alphabet, Range.all(), samples)
+  check("weighted samples give every piece", keys.size == 999)
+
+  samples.sort_by(sample => sample.key[..])
+  total = samples.sum(sample => sample.weight)
+  var loads = List.filled(1000, 0), before = 0
+  for sample in samples {
+    loads[keys.partition_point(key => key <= sample.key)] += sample.weight
+    reading = F64(2 * before + sample.weight) / F64(2 * total)
+    check("each sample has its reading", (gauge.progress(sample.key) - reading).abs() <= 1e-9)
+    before += sample.weight
+  }
+
+  check(
+    "no piece is a whole sample over the mean",
+    loads.all(load => load < total / 1000 + 10.pow(12)),
+  )
+}
+
+// The first part's proportion is about half of the further pieces, and it wins the rest one by one.
+fn one_heavy_part() {
+  alphabet = Alphabet(keyrange.decimal)
+  var samples = List.filled_by(million, index => Sample(index.zero_pad(6), 1))
+  samples[0].weight = million
+  keys = keyrange.weighted_boundaries(alphabet, Range.all(), 2 * million, samples)
+  even = keyrange.boundaries(alphabet, Range("", "000001"), million + 1)
+  check(
+    "a heavy part takes every further piece",
+    keys.size == 2 * million - 1 and keys[..million] == even,
+  )
+}
+
+// Parts run out of keys in order of weight, and each leaves a little more to all the lighter ones.
+fn heavy_full_parts() {
+  alphabet = Alphabet.by_position(List.filled(6, keyrange.decimal))
+  samples = List.filled_by(10_000, index => Sample(index.zero_pad(4), (index + 1).pow(3)))
+  keys = keyrange.weighted_boundaries(alphabet, Range.all(), million, samples)
+  later = keyrange.boundaries(alphabet, Range("2", none), Int.max_value())
+  check(
+    "the heavy parts use every key",
+    keys.size == million - 1 and keys.last_items(later.size) == later,
+  )
 }
 
 fn long_bounds() {
