@@ -180,6 +180,9 @@ internal fn by_samples(
   var boundaries = List<Text>()
   for group in 1..groups {
     gap = cuts[group]
+
+    // Sorted keys are scattered in memory, and with many pieces the next one is needed at once.
+    if keys.get(gap + 1) is some(next) { next.bytes.prefetch(0) }
     boundaries.push(separator(alphabet, keys[gap - 1], keys[gap]))
   }
 
@@ -303,22 +306,27 @@ fn share_out(
 }
 
 // Lists the parts' boundaries in order, with the separators between them.
-fn join_parts(alphabet: Alphabet, range: Range, separators: [Text], parts: [Part]) -> List<Text> {
+fn join_parts(
+  alphabet: Alphabet,
+  range: Range,
+  separators: [Text],
+  take parts: List<Part>,
+) -> List<Text> {
   proved require divides(range.low, range.high, separators),
     are_parts(alphabet, range, separators, parts)
-  spec are_full = parts.all(part => part.is_full)
-  claim result.size == separators.size + boundary_count(parts)
+  spec are_full = (old parts).all(part => part.is_full)
+  claim result.size == separators.size + boundary_count(old parts)
     and divides(range.low, range.high, result)
   claim if are_full { has_every_key(alphabet, range.low, range.high, result) }
 
   var boundaries = List<Text>()
-  for index in 0..=separators.size {
-    invariant boundaries.size == index + boundary_count(parts[..index])
+  for index, part in take parts {
+    invariant boundaries.size == min(index, separators.size) + boundary_count((old parts)[..index])
     invariant divides(range.low, range.high, boundaries)
     invariant if are_full { has_keys_so_far(alphabet, range.low, range.high, boundaries) }
 
     spec high = bounds_of_part(range.low, range.high, separators, index).1
-    added = parts[index].boundaries
+    added = take part.boundaries
     proof {
       append_part(range.low, range.high, boundaries, high, added)
       if are_full {
@@ -326,7 +334,7 @@ fn join_parts(alphabet: Alphabet, range: Range, separators: [Text], parts: [Part
       }
     }
 
-    boundaries.extend(added)
+    boundaries.append(added)
     if index < separators.size { boundaries.push(separators[index]) }
   }
 

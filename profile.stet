@@ -2,6 +2,7 @@
 //
 // Readings are whole numbers, so that rounding can't make one fall where two stretches meet.
 
+import hint
 import ./alphabet { Alphabet }
 import ./range { Range, bounds_of_part }
 import ./ruler { Ruler, max_resolution }
@@ -42,6 +43,9 @@ fn reading_at(samples: Tally, index: Int) -> Int {
 }
 
 internal fn Profile.reading(self, alphabet: Alphabet, key: Str) -> Int {
+  // Inlined, this would slow down the estimates that have no samples.
+  hint.no_inline()
+
   index = @keys.partition_point(sample => sample <= key)
   (from, to) = (@readings[index], @readings[index + 1])
   ruler = @rulers[index]

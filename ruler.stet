@@ -159,7 +159,7 @@ internal fn Ruler.new(alphabet: Alphabet, low: Str, high: Str?, resolution: Reso
 }
 
 // Subtracts the low bound from a key.
-internal fn Ruler.mark_of(self, alphabet: Alphabet, key: Str) -> Int {
+internal inline fn Ruler.mark_of(self, alphabet: Alphabet, key: Str) -> Int {
   proved require @fits(alphabet), @low <= key, is_under(key, @high)
   claim result == @mark(alphabet, key) and 0 <= result <= @width
 
