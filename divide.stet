@@ -179,7 +179,12 @@ internal fn by_samples(
   cuts = lightest_cuts(samples.sums, groups)
   var boundaries = List<Text>()
   for group in 1..groups {
+    invariant boundaries.size == group - 1 and divides(range.low, range.high, boundaries)
+    invariant cuts[group - 1] < keys.size
+      and last_of(range.low, boundaries) <= keys[cuts[group - 1]]
+
     gap = cuts[group]
+    prove cuts[group - 1] < gap < cuts[group + 1]
 
     // Sorted keys are scattered in memory, and with many pieces the next one is needed at once.
     if keys.get(gap + 1) is some(next) { next.bytes.prefetch(0) }
@@ -219,12 +224,19 @@ type Part { share: Int = 0, boundaries: List<Text> = [], divisions: Int = 0, is_
 // Raises the share to `wanted`, or as near as the part's keys allow. It will never be asked for
 // more than `most`.
 fn Part.grow(edit self, alphabet: Alphabet, low: Str, high: Str?, wanted: Int, most: Int) {
+  proved require (if high is some(end) { low <= end }), @fits(alphabet, low, high)
+  proved require @share < wanted <= most < Int.max_value()
+  claim @fits(alphabet, low, high)
+  claim old @share <= @share <= wanted and @is_full == (@share < wanted)
+
   if wanted > @boundaries.size {
     // A heavy part can get its share one boundary at a time, and dividing it for each would take
     // quadratic time. So one that keeps coming back finds out whether it has twice the keys.
-    ahead = if @divisions < exact_divisions { 0 } else { min(wanted, most - wanted) }
-    @boundaries = evenly(alphabet, low, high, 1 + wanted + ahead)
-    @divisions += 1
+    var ahead = 0
+    if @divisions < exact_divisions { @divisions += 1 } else { ahead = min(wanted, most - wanted) }
+    boundaries = evenly(alphabet, low, high, 1 + wanted + ahead)
+    proof if boundaries.size < wanted { subset_is_no_longer(low, high, @boundaries, boundaries) }
+    @boundaries = boundaries
   }
 
   @share = min(wanted, @boundaries.size)
@@ -250,11 +262,20 @@ fn divide_parts(
 
   var parts = share_out(alphabet, range, samples, separators, extra)
   for index in 0..parts.size {
+    invariant are_parts(alphabet, range, separators, parts) and share_count(parts) <= extra
+    invariant if share_count(parts) < extra { parts.all(part => part.is_full) }
+    invariant every at in 0..index { parts[at].boundaries.size == parts[at].share }
+
     if parts[index].boundaries.size == parts[index].share { continue }
 
     // The part is divided afresh, since dropping some of its boundaries would make it uneven.
     (low, high) = bounds_of_part(range.low, range.high, separators, index)
-    parts[index].boundaries = evenly(alphabet, low, high, 1 + parts[index].share)
+    boundaries = evenly(alphabet, low, high, 1 + parts[index].share)
+    proof if boundaries.size < parts[index].share {
+      subset_is_no_longer(low, high, parts[index].boundaries, boundaries)
+    }
+
+    parts[index].boundaries = boundaries
   }
 
   parts
@@ -270,10 +291,19 @@ fn share_out(
   proved require samples.keys.size == separators.size + 1,
     divides(range.low, range.high, separators)
   proved require 0 <= extra <= Int.max_value() - samples.keys.size
+  claim are_parts(alphabet, range, separators, result) and share_count(result) <= extra
+  claim if share_count(result) < extra { result.all(part => part.is_full) }
 
   var parts = List.filled(samples.keys.size, Part {}), queue = Queue()
   for index in 0..parts.size {
-    queue.push(Turn { index, weight: samples.weight(index), pieces: 1 })
+    invariant weight_of(queue.turns()) == samples.sums[index] and queue.turns().size == index
+    invariant every turn in queue.turns() { 0 <= turn.index < index }
+    invariant every at in 0..parts.size { turns_of(queue.turns(), at) == Int(at < index) }
+
+    spec earlier = queue.turns()
+    turn = Turn { index, weight: samples.weight(index), pieces: 1 }
+    queue.push(turn)
+    proof one_more_turn(earlier, turn, queue.turns())
   }
 
   // The parts that aren't full have `open_extra` boundaries to share, and weigh `open_weight`.
@@ -282,8 +312,19 @@ fn share_out(
   // Each turn places a boundary or finds a full part, so it's proved that there are enough.
   // Counting them lets `stet add` see that the loop ends.
   for turns in 0..extra + parts.size {
+    spec waiting = queue.turns()
+
+    invariant are_parts(alphabet, range, separators, parts)
+    invariant are_waiting(parts, waiting) and open_weight == weight_of(waiting)
+    invariant 0 <= missing <= extra and share_count(parts) + missing == extra
+    invariant 0 <= open_extra <= extra and full_share_count(parts) + open_extra == extra
+    invariant missing + waiting.size <= extra + parts.size - turns
+
     if missing == 0 { break }
     turn = queue.pop() else break
+    spec others = queue.turns()
+    proof one_more_turn(others, turn, waiting)
+    prove not parts[turn.index].is_full
     (low, high) = bounds_of_part(range.low, range.high, separators, turn.index)
     had = parts[turn.index].share
 
@@ -295,10 +336,13 @@ fn share_out(
     share = parts[turn.index].share
     missing -= share - had
     if parts[turn.index].is_full {
+      prove full_share_count(parts) <= share_count(parts)
       open_extra -= share
       open_weight -= turn.weight
     } else {
-      queue.push(Turn { ..turn, pieces: 1 + share })
+      next = Turn { ..turn, pieces: 1 + share }
+      queue.push(next)
+      proof one_more_turn(others, next, queue.turns())
     }
   }
 
@@ -324,6 +368,11 @@ fn join_parts(
     invariant boundaries.size == min(index, separators.size) + boundary_count((old parts)[..index])
     invariant divides(range.low, range.high, boundaries)
     invariant if are_full { has_keys_so_far(alphabet, range.low, range.high, boundaries) }
+    invariant if index <= separators.size {
+      last_of(range.low, boundaries) == last_of(range.low, separators[..index])
+    } else if are_full {
+      has_every_key(alphabet, range.low, range.high, boundaries)
+    }
 
     spec high = bounds_of_part(range.low, range.high, separators, index).1
     added = take part.boundaries

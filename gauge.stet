@@ -5,7 +5,7 @@ import ./fraction {
   is_flat_from, offset_to, radix_at, value_is_in_range, value_never_falls, width_to,
 }
 import ./prefix { prefix_length }
-import ./profile { Profile, full_reading }
+import ./profile { Profile, full_reading, reading_never_falls }
 import ./range { Range, is_before }
 import ./ruler { Ruler, max_resolution }
 import ./tally { Sample, Tally, WeightError, are_allowed }
@@ -14,6 +14,7 @@ import ./tally { Sample, Tally, WeightError, are_allowed }
 // two or more samples in the range, there's a profile to read it against instead.
 pub type Gauge { alphabet: Alphabet, pub readonly range: Range, ruler: Ruler, profile: Profile? }
   claim @ruler.low == @range.low and @ruler.high == @range.high and @ruler.fits(@alphabet)
+  claim if @profile is some(profile) { profile.fits(@alphabet, @range) }
 
 // With samples, estimates follow them instead of the alphabet. They may come in any order. Repeats
 // count once, samples outside the range are ignored, and if fewer than two remain they change
@@ -80,13 +81,18 @@ pub fn Gauge.progress(self, key: Str) -> F64 {
   }
 
   if not is_before(key, @range.high) { return 1.0 }
-  if key <= @range.low { return 0.0 }
-  if @profile is some(profile) {
-    return F64(profile.reading(@alphabet, key)) / F64(full_reading)
+  proof if @range.low <= key {
+    value_is_in_range(@alphabet, @range.low, @range.high, key, @depth())
   }
 
-  proof value_is_in_range(@alphabet, @range.low, @range.high, key, @depth())
   proof if @steps() > 0 { shares_keep_order(0, 0, @steps()) }
+
+  if key <= @range.low { return 0.0 }
+  if @profile is some(profile) {
+    reading = profile.reading(@alphabet, @range, key)
+    proof shares_keep_order(reading, reading, full_reading)
+    return F64(reading) / F64(full_reading)
+  }
 
   // A range has no width if the alphabet can't tell its keys apart.
   if @ruler.width == 0 { return 0.0 }
@@ -100,6 +106,16 @@ pub proof fn progress_never_falls(gauge: Gauge, earlier: Str, later: Str) {
 
   (low, high) = (gauge.range.low, gauge.range.high)
   if gauge.range.has(earlier) and gauge.range.has(later) {
+    if gauge.profile is some(profile) {
+      reading_never_falls(profile, gauge.alphabet, gauge.range, earlier, later)
+      shares_keep_order(
+        profile.reading(gauge.alphabet, gauge.range, earlier),
+        profile.reading(gauge.alphabet, gauge.range, later),
+        full_reading,
+      )
+      return
+    }
+
     value_is_in_range(gauge.alphabet, low, high, earlier, gauge.depth())
     value_is_in_range(gauge.alphabet, low, high, later, gauge.depth())
     value_never_falls(gauge.alphabet, earlier, later, prefix_length(low, high), gauge.depth())

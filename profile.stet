@@ -2,9 +2,12 @@
 //
 // Readings are whole numbers, so that rounding can't make one fall where two stretches meet.
 
+part proofs/profile
+
 import hint
 import ./alphabet { Alphabet }
-import ./range { Range, bounds_of_part }
+import ./fraction { value_is_in_range, value_never_falls }
+import ./range { Range, bounds_of_part, is_under }
 import ./ruler { Ruler, max_resolution }
 import ./tally { Tally }
 
@@ -17,9 +20,16 @@ internal type Profile { keys: List<Text>, rulers: List<Ruler>, readings: List<In
 
 internal fn Profile.new(alphabet: Alphabet, range: Range, samples: Tally) -> Profile {
   proved require samples.is_inside(range)
+  claim result.fits(alphabet, range)
 
   var keys = List<Text>(), readings: List<Int> = [0]
   for index, key in samples.keys {
+    invariant keys.size == index and every at in 0..index { keys[at] == samples.keys[at] }
+    invariant readings.size == index + 1 and are_readings(readings)
+    invariant readings[index] <= if index == 0 { 0 } else { reading_at(samples, index - 1) }
+
+    proof if index > 0 { samples_read_in_order(samples, index) }
+    prove index == 0 or range.low <= samples.keys[0] < key
     keys.push(key)
     readings.push(if key == range.low { 0 } else { reading_at(samples, index) })
   }
@@ -27,6 +37,9 @@ internal fn Profile.new(alphabet: Alphabet, range: Range, samples: Tally) -> Pro
   readings.push(full_reading)
   var rulers = List<Ruler>()
   for index in 0..keys.size + 1 {
+    invariant rulers.size == index
+    invariant every at, ruler in rulers { measures(ruler, alphabet, range, keys, at) }
+
     (low, high) = bounds_of_part(range.low, range.high, keys, index)
     rulers.push(Ruler(alphabet, low, high, max_resolution))
   }
@@ -37,20 +50,36 @@ internal fn Profile.new(alphabet: Alphabet, range: Range, samples: Tally) -> Pro
 // The weight of the earlier samples and half of this one's, as a share of the total.
 fn reading_at(samples: Tally, index: Int) -> Int {
   proved require 0 <= index < samples.keys.size
+  claim 0 <= result <= full_reading
 
   halves = samples.sums[index] + samples.sums[index + 1]
   Int(i128(halves) * (full_reading / 2) / samples.total())
 }
 
-internal fn Profile.reading(self, alphabet: Alphabet, key: Str) -> Int {
+internal fn Profile.reading(self, alphabet: Alphabet, range: Range, key: Str) -> Int {
+  proved require @fits(alphabet, range), range.has(key)
+  spec at = @stretch_of(key)
+  claim @readings[at] <= result <= @readings[at + 1] and 0 <= result <= full_reading
+  claim result == part_way(
+    @readings[at],
+    @readings[at + 1],
+    @rulers[at].mark(alphabet, key),
+    @rulers[at].width,
+  )
+
   // Inlined, this would slow down the estimates that have no samples.
   hint.no_inline()
 
-  index = @keys.partition_point(sample => sample <= key)
+  index = @stretch_of(key)
   (from, to) = (@readings[index], @readings[index + 1])
   ruler = @rulers[index]
+  proof stretch_has_key(self, alphabet, range, key)
 
   // A stretch has no width if the alphabet can't tell its keys apart.
   if ruler.width == 0 { return from }
-  from + Int(i128(to - from) * ruler.mark_of(alphabet, key) / ruler.width)
+  mark = ruler.mark_of(alphabet, key)
+  proof part_way_keeps_order(from, to, mark, mark, ruler.width)
+  from + Int(i128(to - from) * mark / ruler.width)
 }
+
+fn Profile.stretch_of(self, key: Str) -> Int { @keys.partition_point(sample => sample <= key) }

@@ -13,9 +13,17 @@ fn goes_first(a: Turn, b: Turn) -> Bool {
 // go at the back of the line doesn't pay for the heap.
 internal type Queue { line: Deque<Turn>, others: Heap<Turn> }
 
-internal fn Queue.new() -> Queue { Queue { line: Deque(), others: Heap() } }
+internal spec fn Queue.turns(self) -> [Turn] { @line.items() + @others.items() }
+
+internal fn Queue.new() -> Queue {
+  claim result.turns().size == 0
+
+  Queue { line: Deque(), others: Heap() }
+}
 
 internal fn Queue.push(edit self, turn: Turn) {
+  claim is_permutation(@turns(), (old self).turns() + [turn])
+
   if @line.last() is some(last) and goes_first(turn, last) {
     @others.push(turn, goes_first)
   } else {
@@ -24,6 +32,9 @@ internal fn Queue.push(edit self, turn: Turn) {
 }
 
 internal fn Queue.pop(edit self) -> Turn? {
+  claim if result is some(turn) { is_permutation(@turns() + [turn], (old self).turns()) }
+  claim if result is none { (old self).turns().size == 0 }
+
   other = @others.peek() else return @line.pop_front()
   if @line.first() is some(first) and goes_first(first, other) { return @line.pop_front() }
   @others.pop(goes_first)

@@ -48,9 +48,16 @@ internal spec fn are_sums(sums: [Int]) -> Bool {
 
 // Each key weighs 1, however often it's repeated.
 internal fn Tally.plain(range: Range, samples: [Str]) -> Tally {
+  claim result.is_inside(range) and result.keys.size <= samples.size
+
   var keys = samples.filter(key => range.has(key))
   keys.sort_by(key => key)
   keys.dedup()
+  prove every key in keys { range.low <= key and is_under(key, range.high) }
+  prove every j in 0..keys.size {
+    every i in 0..j { keys[i] < keys[j] }
+  }
+
   sums = List.filled_by(keys.size + 1, gap => gap)
   Tally { keys, sums }
 }
@@ -58,16 +65,39 @@ internal fn Tally.plain(range: Range, samples: [Str]) -> Tally {
 // A repeated key's weights are added. Samples outside the range are checked too, so that workers
 // who share a list all accept it or all refuse it.
 internal fn Tally.weighted(range: Range, samples: [Sample]) -> Tally fails WeightError {
+  claim succeeds == are_allowed(samples)
+  claim if succeeds { result.is_inside(range) }
+
   check_weights(samples)
 
   var inside = List<(Str, Int)>()
-  for sample in samples {
+  for at, sample in samples {
+    invariant every pair in inside { range.has(pair.0) and pair.1 >= 1 }
+    invariant inside.sum(pair => pair.1) <= samples[..at].sum(earlier => earlier.weight)
+
     if range.has(sample.key) { inside.push((sample.key, sample.weight)) }
   }
 
   inside.sort_by(((key, _)) => key)
   var keys = List<Str>(), sums = List<Int>(), total = 0
-  for (key, weight) in inside {
+  prove every pair in inside { range.has(pair.0) and pair.1 >= 1 }
+  prove inside.sum(pair => pair.1) <= max_total
+  for at, (key, weight) in inside {
+    invariant sums.size == keys.size
+      and total == inside[..at].sum(pair => pair.1)
+      and 0 <= total <= max_total
+    invariant if at == 0 {
+      keys.size == 0
+    } else {
+      keys.size > 0 and keys[keys.size - 1] == inside[at - 1].0 and sums[0] == 0
+    }
+
+    invariant every j in 0..keys.size { range.has(keys[j]) and 0 <= sums[j] < total }
+    invariant every j in 0..keys.size {
+      every i in 0..j { keys[i] < keys[j] and sums[i] < sums[j] }
+    }
+
+    prove inside[..at + 1].sum(pair => pair.1) <= inside.sum(pair => pair.1)
     if keys.last() != key {
       keys.push(key)
       sums.push(total)
@@ -81,10 +111,15 @@ internal fn Tally.weighted(range: Range, samples: [Sample]) -> Tally fails Weigh
 }
 
 fn check_weights(samples: [Sample]) fails WeightError {
+  claim succeeds == are_allowed(samples)
+
   if samples.find_where(sample => sample.weight < 1) is some(index) { fail :below_one(index) }
 
   var total = 0
-  for sample in samples {
+  for at, sample in samples {
+    invariant 0 <= total <= max_total and total == samples[..at].sum(earlier => earlier.weight)
+
+    prove samples[..at + 1].sum(other => other.weight) <= samples.sum(other => other.weight)
     if sample.weight > max_total - total { fail :total_too_large }
     total += sample.weight
   }

@@ -55,17 +55,53 @@ proof fn leaves_a_step(width: Int, pieces: Int, number: Int, mark: Int, carried:
   claim mark + width / pieces <= width
 }
 
-// Whether each part is divided at keys that exist, and a full part at all of them.
+// Whether a part is divided at keys that exist, with enough for its share, and at all of them if
+// it's full.
+spec fn Part.fits(self, alphabet: Alphabet, low: Str, high: Str?) -> Bool {
+  0 <= @share <= @boundaries.size
+    and divides(low, high, @boundaries)
+    and (every key in @boundaries { exists_between(alphabet, low, high, key) })
+    and if @is_full {
+      @share == @boundaries.size and has_every_key(alphabet, low, high, @boundaries)
+    }
+}
+
 spec fn are_parts(alphabet: Alphabet, range: Range, separators: [Text], parts: [Part]) -> Bool {
   parts.size == separators.size + 1 and every index, part in parts {
     (low, high) = bounds_of_part(range.low, range.high, separators, index)
-    divides(low, high, part.boundaries)
-      and (every key in part.boundaries { exists_between(alphabet, low, high, key) })
-      and if part.is_full { has_every_key(alphabet, low, high, part.boundaries) }
+    part.fits(alphabet, low, high)
   }
 }
 
 spec fn boundary_count(parts: [Part]) -> Int { parts.sum(part => part.boundaries.size) }
+
+spec fn share_count(parts: [Part]) -> Int { parts.sum(part => part.share) }
+
+spec fn full_share_count(parts: [Part]) -> Int {
+  parts.sum(part => if part.is_full { part.share } else { 0 })
+}
+
+// Whether each part that isn't full has one turn, and there are no others.
+spec fn are_waiting(parts: [Part], turns: [Turn]) -> Bool {
+  (every turn in turns { 0 <= turn.index < parts.size }) and every index, part in parts {
+    turns_of(turns, index) == if part.is_full { 0 } else { 1 }
+  }
+}
+
+spec fn turns_of(turns: [Turn], index: Int) -> Int { turns.count(turn => turn.index == index) }
+
+spec fn weight_of(turns: [Turn]) -> Int { turns.sum(turn => turn.weight) }
+
+proof fn one_more_turn(turns: [Turn], turn: Turn, more: [Turn]) {
+  require is_permutation(more, turns + [turn])
+  claim weight_of(turns) >= 0 and weight_of(more) == weight_of(turns) + turn.weight
+  claim every index: Int {
+    turns_of(more, index) == turns_of(turns, index) + Int(turn.index == index)
+  }
+
+  claim more.has(turn) and every other in turns { more.has(other) }
+  claim every other in more { other == turn or turns.has(other) }
+}
 
 proof fn subset_is_no_longer(low: Str, high: Str?, subset: [Text], keys: [Text]) {
   require divides(low, high, subset), divides(low, high, keys)

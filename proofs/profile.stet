@@ -1,0 +1,84 @@
+// Why a profile's readings never fall.
+
+part of profile
+
+// Whether the profile was made for this alphabet and range, and its readings never fall.
+internal spec fn Profile.fits(self, alphabet: Alphabet, range: Range) -> Bool {
+  @rulers.size == @keys.size + 1
+    and @readings.size == @keys.size + 2
+    and (every j in 0..@keys.size {
+      every i in 0..j { @keys[i] < @keys[j] }
+    })
+    and are_readings(@readings)
+    and every index, ruler in @rulers { measures(ruler, alphabet, range, @keys, index) }
+}
+
+spec fn are_readings(readings: [Int]) -> Bool {
+  (every reading in readings { 0 <= reading <= full_reading }) and every j in 0..readings.size {
+    every i in 0..j { readings[i] <= readings[j] }
+  }
+}
+
+spec fn measures(ruler: Ruler, alphabet: Alphabet, range: Range, keys: [Text], index: Int) -> Bool {
+  opaque
+
+  require 0 <= index <= keys.size
+
+  ruler.fits(alphabet)
+    and (if index == 0 { ruler.low == range.low } else { ruler.low == keys[index - 1] })
+    and (if index == keys.size { ruler.high == range.high } else { ruler.high == keys[index] })
+}
+
+spec fn part_way(from: Int, to: Int, mark: Int, width: Int) -> Int {
+  if width == 0 { from } else { from + (to - from) * mark / width }
+}
+
+internal proof fn reading_never_falls(
+  profile: Profile,
+  alphabet: Alphabet,
+  range: Range,
+  earlier: Str,
+  later: Str,
+) {
+  require profile.fits(alphabet, range), range.has(earlier), range.has(later), earlier <= later
+  claim profile.reading(alphabet, range, earlier) <= profile.reading(alphabet, range, later)
+
+  index = profile.stretch_of(earlier)
+  prove index <= profile.stretch_of(later)
+  if index < profile.stretch_of(later) { return }
+
+  ruler = profile.rulers[index]
+  stretch_has_key(profile, alphabet, range, earlier)
+  stretch_has_key(profile, alphabet, range, later)
+  value_is_in_range(alphabet, ruler.low, ruler.high, earlier, ruler.end())
+  value_is_in_range(alphabet, ruler.low, ruler.high, later, ruler.end())
+  value_never_falls(alphabet, earlier, later, ruler.start, ruler.end())
+  part_way_keeps_order(
+    profile.readings[index],
+    profile.readings[index + 1],
+    ruler.mark(alphabet, earlier),
+    ruler.mark(alphabet, later),
+    ruler.width,
+  )
+}
+
+proof fn stretch_has_key(profile: Profile, alphabet: Alphabet, range: Range, key: Str) {
+  require profile.fits(alphabet, range), range.has(key)
+
+  spec ruler = profile.rulers[profile.stretch_of(key)]
+  claim ruler.fits(alphabet) and ruler.low <= key and is_under(key, ruler.high)
+
+  prove measures(ruler, alphabet, range, profile.keys, profile.stretch_of(key))
+}
+
+proof fn part_way_keeps_order(from: Int, to: Int, smaller: Int, larger: Int, width: Int) {
+  require from <= to, 0 <= smaller <= larger <= width
+  claim from <= part_way(from, to, smaller, width) <= part_way(from, to, larger, width) <= to
+}
+
+proof fn samples_read_in_order(samples: Tally, index: Int) {
+  require 1 <= index < samples.keys.size
+  claim reading_at(samples, index - 1) <= reading_at(samples, index)
+
+  prove samples.sums[index - 1] < samples.sums[index + 1]
+}
