@@ -18,19 +18,27 @@ internal spec fn can_cut(sums: [Int], end: Int, pieces: Int, limit: Int) -> Bool
     }
 }
 
+// Whether each piece holds a sample, and they keep within every limit that any cuts can.
+internal spec fn are_lightest_cuts(sums: [Int], pieces: Int, cuts: [Int]) -> Bool {
+  1 <= pieces < sums.size
+    and cuts.size == pieces + 1
+    and cuts[0] == 0
+    and cuts[pieces] == sums.size - 1
+    and (every number in 1..pieces + 1 { 0 <= cuts[number - 1] < cuts[number] < sums.size })
+    and every limit: Int {
+      if can_cut(sums, sums.size - 1, pieces, limit) {
+        every number in 1..pieces + 1 { sums[cuts[number]] - sums[cuts[number - 1]] <= limit }
+      }
+    }
+}
+
 // Returns the gap at which each piece starts, and then the last gap.
 //
 // Of the gaps that still allow the lightest split, each boundary takes the latest that has at most
 // its share of the total before it, or else the earliest.
 internal fn lightest_cuts(sums: [Int], pieces: Int) -> List<Int> {
   proved require are_sums(sums), 1 <= pieces < sums.size
-  claim result.size == pieces + 1 and result[0] == 0 and result[pieces] == sums.size - 1
-  claim every number in 1..pieces + 1 { 0 <= result[number - 1] < result[number] < sums.size }
-  claim every limit: Int {
-    if can_cut(sums, sums.size - 1, pieces, limit) {
-      every number in 1..pieces + 1 { sums[result[number]] - sums[result[number - 1]] <= limit }
-    }
-  }
+  claim are_lightest_cuts(sums, pieces, result)
 
   end = sums.size - 1
   limit = lightest_limit(sums, pieces)

@@ -1,9 +1,9 @@
 // Chooses the boundaries that divide a range into pieces.
 
-part proofs/divide
+part proofs/divide, proofs/lightest
 
 import ./alphabet { Alphabet, Digit }
-import ./balance { lightest_cuts }
+import ./balance { are_lightest_cuts, can_cut, lightest_cuts, limit_is_at_least }
 import ./codes { agree, char_at_offset, cut_between_chars, fork, length, order_at, order_of }
 import ./fraction {
   high_value, is_in_place, later_digits_are_small, later_high_digits_are_small, offset_to, one,
@@ -16,7 +16,7 @@ import ./prefix {
 import ./queue { Queue, Turn }
 import ./range { Range, bounds_of_part, is_before, is_under }
 import ./ruler { Ruler, mark_is_inside, marks_keep_order, max_resolution }
-import ./tally { Tally }
+import ./tally { Sample, Tally, is_lightest, keeps_within, weighs_piece, weight_between }
 
 pub type PieceCount = Int where it >= 1
 
@@ -162,6 +162,7 @@ internal fn by_samples(
   proved require samples.is_inside(range)
   claim result.size < pieces and divides(range.low, range.high, result)
   claim if result.size < pieces - 1 { has_every_key(alphabet, range.low, range.high, result) }
+  claim is_balanced(samples, range, pieces, result)
   claim if samples.keys.is_empty() {
     every key in result { exists_between(alphabet, range.low, range.high, key) }
   }
@@ -174,12 +175,17 @@ internal fn by_samples(
 
   keys = samples.keys
   groups = min(pieces, keys.size)
-  if groups <= 1 { return evenly(alphabet, range.low, range.high, pieces) }
+  if groups <= 1 {
+    even = evenly(alphabet, range.low, range.high, pieces)
+    proof one_group_is_balanced(samples, range, pieces, even)
+    return even
+  }
 
   cuts = lightest_cuts(samples.sums, groups)
   var boundaries = List<Text>()
   for group in 1..groups {
     invariant boundaries.size == group - 1 and divides(range.low, range.high, boundaries)
+    invariant are_at_cuts(samples, cuts, boundaries)
     invariant cuts[group - 1] < keys.size
       and last_of(range.low, boundaries) <= keys[cuts[group - 1]]
 
@@ -191,9 +197,13 @@ internal fn by_samples(
     boundaries.push(separator(alphabet, keys[gap - 1], keys[gap]))
   }
 
+  proof lightest_cuts_are_balanced(samples, range, cuts, boundaries)
   if groups == pieces { return boundaries }
+
   parts = divide_parts(alphabet, range, samples, boundaries, pieces - groups)
-  join_parts(alphabet, range, boundaries, parts)
+  joined = join_parts(alphabet, range, boundaries, parts)
+  proof lone_samples_are_balanced(samples, range, pieces, cuts, boundaries, joined)
+  joined
 }
 
 // A short key that's after `before`, and no later than `after`.
@@ -361,12 +371,14 @@ fn join_parts(
   spec are_full = (old parts).all(part => part.is_full)
   claim result.size == separators.size + boundary_count(old parts)
     and divides(range.low, range.high, result)
+  claim every key in separators { result.has(key) }
   claim if are_full { has_every_key(alphabet, range.low, range.high, result) }
 
   var boundaries = List<Text>()
   for index, part in take parts {
     invariant boundaries.size == min(index, separators.size) + boundary_count((old parts)[..index])
     invariant divides(range.low, range.high, boundaries)
+    invariant every at in 0..min(index, separators.size) { boundaries.has(separators[at]) }
     invariant if are_full { has_keys_so_far(alphabet, range.low, range.high, boundaries) }
     invariant if index <= separators.size {
       last_of(range.low, boundaries) == last_of(range.low, separators[..index])

@@ -13,7 +13,7 @@ import ./gauge as gauges
 import ./midpoint
 import ./prefix { exists_between, has_every_key }
 import ./range as ranges
-import ./tally { Tally, are_allowed }
+import ./tally { Tally, are_allowed, is_lightest }
 
 pub type Alphabet = alphabets.Alphabet
 pub type AlphabetError = alphabets.AlphabetError
@@ -150,7 +150,12 @@ pub fn weighted_boundaries(
     has_every_key(alphabet, range.low, range.high, result)
   }
 
-  divide.by_samples(alphabet, range, pieces, Tally.weighted(range, samples))
+  claim if succeeds { is_lightest(samples, range, pieces, result) }
+
+  inside = Tally.weighted(range, samples)
+  keys = divide.by_samples(alphabet, range, pieces, inside)
+  proof divide.balanced_is_lightest(inside, range, samples, pieces, keys)
+  keys
 }
 
 // Returns a short key that's strictly between two others, or none if the alphabet has no such key.

@@ -48,6 +48,15 @@ pub spec fn Range.is_divided_by(self, keys: [Text]) -> Bool {
       and (if @high is some(high) { keys[keys.size - 1] < high }))
 }
 
+// The bounds of one of the pieces that some boundaries make.
+pub spec fn Range.piece_low(self, boundaries: [Text], index: Int) -> Text {
+  boundaries.get(index - 1) else @low
+}
+
+pub spec fn Range.piece_high(self, boundaries: [Text], index: Int) -> Text? {
+  if 0 <= index < boundaries.size { boundaries[index] } else { @high }
+}
+
 // Whether a key is in exactly one piece if it's in the range, and otherwise in none.
 pub spec fn Range.is_covered_at(self, key: Str, pieces: [Range]) -> Bool {
   pieces.count(piece => piece.has(key)) == if @has(key) { 1 } else { 0 }

@@ -1,5 +1,7 @@
 // Puts a range's samples in order, and adds up their weights.
 
+part proofs/tally
+
 import ./range { Range, is_under }
 
 // The most that a list of samples may weigh.
@@ -26,6 +28,37 @@ WeightError is Shown {
 pub spec fn are_allowed(samples: [Sample]) -> Bool {
   (every sample in samples { sample.weight >= 1 })
     and samples.sum(sample => sample.weight) <= 1_000_000_000_000_000_000
+}
+
+// The weight of the samples from `low` up to but not including `high`.
+pub spec fn weight_between(samples: [Sample], low: Str, high: Str?) -> Int {
+  samples.sum(sample => if low <= sample.key and is_under(sample.key, high) {
+    sample.weight
+  } else {
+    0
+  })
+}
+
+// Whether no piece weighs more than a limit, when a range is cut at some boundaries.
+pub spec fn keeps_within(samples: [Sample], range: Range, boundaries: [Text], limit: Int) -> Bool {
+  every index in 0..boundaries.size + 1 {
+    weight_between(samples, range.piece_low(boundaries, index), range.piece_high(boundaries, index))
+      <= limit
+  }
+}
+
+// Whether no other split, into at most this many pieces, has a lighter heaviest piece.
+pub spec fn is_lightest(samples: [Sample], range: Range, pieces: Int, boundaries: [Text]) -> Bool {
+  opaque
+  every other: List<Text> {
+    every limit: Int {
+      if other.size < pieces
+          and range.is_divided_by(other)
+          and keeps_within(samples, range, other, limit) {
+        keeps_within(samples, range, boundaries, limit)
+      }
+    }
+  }
 }
 
 // The different keys of a range's samples, in order. Gap n comes after the first n keys, and
@@ -62,34 +95,46 @@ internal fn Tally.plain(range: Range, samples: [Str]) -> Tally {
   Tally { keys, sums }
 }
 
+// A sample whose key is borrowed, so that sorting copies no text.
+type Entry { key: Str, weight: Int }
+
 // A repeated key's weights are added. Samples outside the range are checked too, so that workers
 // who share a list all accept it or all refuse it.
 internal fn Tally.weighted(range: Range, samples: [Sample]) -> Tally fails WeightError {
   claim succeeds == are_allowed(samples)
-  claim if succeeds { result.is_inside(range) }
+  claim if succeeds { result.is_inside(range) and result.weighs(range, samples) }
 
   check_weights(samples)
 
-  var inside = List<(Str, Int)>()
+  var inside = List<Entry>()
   for at, sample in samples {
-    invariant every pair in inside { range.has(pair.0) and pair.1 >= 1 }
-    invariant inside.sum(pair => pair.1) <= samples[..at].sum(earlier => earlier.weight)
+    invariant every entry in inside { range.has(entry.key) and entry.weight >= 1 }
+    invariant inside.sum(entry => entry.weight) <= samples[..at].sum(earlier => earlier.weight)
+    invariant every bound: Text? {
+      entries_under(inside, bound) == weight_under(samples[..at], range, bound)
+    }
 
-    if range.has(sample.key) { inside.push((sample.key, sample.weight)) }
+    if range.has(sample.key) {
+      inside.push(Entry { key: sample.key, weight: sample.weight })
+    }
   }
 
-  inside.sort_by(((key, _)) => key)
+  inside.sort_by(entry => entry.key)
+  prove every bound: Text? {
+    entries_under(inside, bound) == weight_under(samples, range, bound)
+  }
+
   var keys = List<Str>(), sums = List<Int>(), total = 0
-  prove every pair in inside { range.has(pair.0) and pair.1 >= 1 }
-  prove inside.sum(pair => pair.1) <= max_total
-  for at, (key, weight) in inside {
+  prove every entry in inside { range.has(entry.key) and entry.weight >= 1 }
+  prove inside.sum(entry => entry.weight) <= max_total
+  for at, next in inside {
     invariant sums.size == keys.size
-      and total == inside[..at].sum(pair => pair.1)
+      and total == inside[..at].sum(entry => entry.weight)
       and 0 <= total <= max_total
     invariant if at == 0 {
       keys.size == 0
     } else {
-      keys.size > 0 and keys[keys.size - 1] == inside[at - 1].0 and sums[0] == 0
+      keys.size > 0 and keys[keys.size - 1] == inside[at - 1].key and sums[0] == 0
     }
 
     invariant every j in 0..keys.size { range.has(keys[j]) and 0 <= sums[j] < total }
@@ -97,15 +142,23 @@ internal fn Tally.weighted(range: Range, samples: [Sample]) -> Tally fails Weigh
       every i in 0..j { keys[i] < keys[j] and sums[i] < sums[j] }
     }
 
-    prove inside[..at + 1].sum(pair => pair.1) <= inside.sum(pair => pair.1)
-    if keys.last() != key {
-      keys.push(key)
+    invariant every bound: Text? {
+      every gap in 0..keys.size {
+        if is_in_gap(keys, gap, bound) { sums[gap] == entries_under(inside, bound) }
+      }
+    }
+
+    proof entries_before(inside, at)
+    prove inside[..at + 1].sum(entry => entry.weight) <= inside.sum(entry => entry.weight)
+    if keys.last() != next.key {
+      keys.push(next.key)
       sums.push(total)
     }
 
-    total += weight
+    total += next.weight
   }
 
+  proof entries_before(inside, inside.size)
   sums.push(total)
   Tally { keys, sums }
 }
