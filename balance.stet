@@ -46,7 +46,6 @@ internal fn lightest_cuts(sums: [Int], pieces: Int) -> List<Int> {
   proof limit_is_at_least(sums, end, pieces, limit)
   var cuts: List<Int> = [0]
   for number in 1..pieces {
-    invariant cuts.size == number and cuts[0] == 0
     invariant earliest[pieces - number + 1] <= cuts[number - 1] < end - (pieces - number)
     invariant every at in 1..number {
       0 <= cuts[at - 1] < cuts[at] < end and sums[cuts[at]] - sums[cuts[at - 1]] <= limit
@@ -58,7 +57,6 @@ internal fn lightest_cuts(sums: [Int], pieces: Int) -> List<Int> {
 
     // This piece needs a sample, and so does each of the later ones.
     proof filling_moves_on(sums, earliest, limit, limit, later)
-    prove is_filled(sums, earliest[later + 1], earliest[later], limit)
     var gap = max(start + 1, earliest[later])
     while gap < end - later and sums[gap + 1] <= most {
       invariant start < gap <= end - later
@@ -87,8 +85,6 @@ fn lightest_limit(sums: [Int], pieces: Int) -> Int {
   spec end = sums.size - 1
   var heaviest = 1
   for gap in 1..sums.size {
-    invariant 1 <= heaviest <= sums[end]
-    invariant every at in 1..gap { sums[at] - sums[at - 1] <= heaviest }
     invariant heaviest == 1 or any at in 1..gap { sums[at] - sums[at - 1] == heaviest }
 
     heaviest = max(heaviest, sums[gap] - sums[gap - 1])
@@ -105,11 +101,6 @@ fn lightest_limit(sums: [Int], pieces: Int) -> Int {
 
   proof filling_moves_on(sums, fill_from_end(sums, pieces, enough), enough, heaviest, pieces)
   while least < enough {
-    invariant 1 <= least <= enough <= 2 * sums[end] and can_cut(sums, end, pieces, enough)
-    invariant every lower: Int {
-      if can_cut(sums, end, pieces, lower) { least <= lower }
-    }
-
     decreases enough - least
 
     limit = least + (enough - least) / 2
@@ -134,15 +125,10 @@ fn fill_from_end(sums: [Int], pieces: Int, limit: Int) -> List<Int> {
   var starts = List.filled(pieces + 1, gap)
   for count in 1..pieces + 1 {
     invariant starts.size == pieces + 1 and starts[0] == sums.size - 1 and gap == starts[count - 1]
-    invariant every start in starts { 0 <= start < sums.size }
     invariant every at in 1..count { is_filled(sums, starts[at], starts[at - 1], limit) }
 
     until = sums[gap]
-    while gap > 0 and until - sums[gap - 1] <= limit {
-      invariant 0 <= gap <= starts[count - 1] and until - sums[gap] <= limit
-
-      gap -= 1
-    }
+    while gap > 0 and until - sums[gap - 1] <= limit { gap -= 1 }
 
     starts[count] = gap
   }

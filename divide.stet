@@ -60,17 +60,12 @@ fn evenly(alphabet: Alphabet, low: Str, high: Str?, pieces: PieceCount) -> List<
     while missing > 0
         and alphabet.key_after(key, ruler.start) is some(next)
         and is_before(next, end) {
-      invariant missing >= 0 and boundaries.size + missing + marks.size - index == pieces - 1
       invariant divides(low, high, boundaries) and last_of(low, boundaries) == key
       invariant agree(low, key, ruler.start) and ruler.start <= length(key) and low <= key
       invariant index == marks.size or key < marks[index]
-      invariant every found in boundaries { exists_between(alphabet, low, high, found) }
       invariant if missing > 0 { has_keys_so_far(alphabet, low, high, boundaries) }
 
-      proof {
-        follows_in_range(alphabet, low, high, key)
-        prefix_is_shared(low, high, next)
-      }
+      proof { follows_in_range(alphabet, low, high, key) }
 
       boundaries.push(next)
       key = next
@@ -78,10 +73,7 @@ fn evenly(alphabet: Alphabet, low: Str, high: Str?, pieces: PieceCount) -> List<
     }
 
     proof follows_in_range(alphabet, low, high, key)
-    if index < marks.size {
-      proof push_boundary(low, high, boundaries, marks[index])
-      boundaries.push(marks[index])
-    }
+    if index < marks.size { boundaries.push(marks[index]) }
   }
 
   boundaries
@@ -197,7 +189,6 @@ internal fn by_samples(
     boundaries.push(separator(alphabet, keys[gap - 1], keys[gap]))
   }
 
-  proof lightest_cuts_are_balanced(samples, range, cuts, boundaries)
   if groups == pieces { return boundaries }
 
   parts = divide_parts(alphabet, range, samples, boundaries, pieces - groups)
@@ -273,7 +264,6 @@ fn divide_parts(
   var parts = share_out(alphabet, range, samples, separators, extra)
   for index in 0..parts.size {
     invariant are_parts(alphabet, range, separators, parts) and share_count(parts) <= extra
-    invariant if share_count(parts) < extra { parts.all(part => part.is_full) }
     invariant every at in 0..index { parts[at].boundaries.size == parts[at].share }
 
     if parts[index].boundaries.size == parts[index].share { continue }

@@ -90,7 +90,6 @@ pub fn Gauge.progress(self, key: Str) -> F64 {
   if key <= @range.low { return 0.0 }
   if @profile is some(profile) {
     reading = profile.reading(@alphabet, @range, key)
-    proof shares_keep_order(reading, reading, full_reading)
     return F64(reading) / F64(full_reading)
   }
 

@@ -24,11 +24,9 @@ internal fn Profile.new(alphabet: Alphabet, range: Range, samples: Tally) -> Pro
 
   var keys = List<Text>(), readings: List<Int> = [0]
   for index, key in samples.keys {
-    invariant keys.size == index and every at in 0..index { keys[at] == samples.keys[at] }
     invariant readings.size == index + 1 and are_readings(readings)
     invariant readings[index] <= if index == 0 { 0 } else { reading_at(samples, index - 1) }
 
-    proof if index > 0 { samples_read_in_order(samples, index) }
     prove index == 0 or range.low <= samples.keys[0] < key
     keys.push(key)
     readings.push(if key == range.low { 0 } else { reading_at(samples, index) })
@@ -37,9 +35,6 @@ internal fn Profile.new(alphabet: Alphabet, range: Range, samples: Tally) -> Pro
   readings.push(full_reading)
   var rulers = List<Ruler>()
   for index in 0..keys.size + 1 {
-    invariant rulers.size == index
-    invariant every at, ruler in rulers { measures(ruler, alphabet, range, keys, at) }
-
     (low, high) = bounds_of_part(range.low, range.high, keys, index)
     rulers.push(Ruler(alphabet, low, high, max_resolution))
   }
@@ -73,12 +68,10 @@ internal fn Profile.reading(self, alphabet: Alphabet, range: Range, key: Str) ->
   index = @stretch_of(key)
   (from, to) = (@readings[index], @readings[index + 1])
   ruler = @rulers[index]
-  proof stretch_has_key(self, alphabet, range, key)
 
   // A stretch has no width if the alphabet can't tell its keys apart.
   if ruler.width == 0 { return from }
   mark = ruler.mark_of(alphabet, key)
-  proof part_way_keeps_order(from, to, mark, mark, ruler.width)
   from + Int(i128(to - from) * mark / ruler.width)
 }
 

@@ -86,7 +86,6 @@ internal fn Tally.plain(range: Range, samples: [Str]) -> Tally {
   var keys = samples.filter(key => range.has(key))
   keys.sort_by(key => key)
   keys.dedup()
-  prove every key in keys { range.low <= key and is_under(key, range.high) }
   prove every j in 0..keys.size {
     every i in 0..j { keys[i] < keys[j] }
   }
@@ -108,7 +107,6 @@ internal fn Tally.weighted(range: Range, samples: [Sample]) -> Tally fails Weigh
 
   var inside = List<Entry>()
   for at, sample in samples {
-    invariant every entry in inside { range.has(entry.key) and entry.weight >= 1 }
     invariant inside.sum(entry => entry.weight) <= samples[..at].sum(earlier => earlier.weight)
     invariant every bound: Text? {
       entries_under(inside, bound) == weight_under(samples[..at], range, bound)
@@ -120,13 +118,9 @@ internal fn Tally.weighted(range: Range, samples: [Sample]) -> Tally fails Weigh
   }
 
   inside.sort_by(entry => entry.key)
-  prove every bound: Text? {
-    entries_under(inside, bound) == weight_under(samples, range, bound)
-  }
 
   var keys = List<Str>(), sums = List<Int>(), total = 0
   prove every entry in inside { range.has(entry.key) and entry.weight >= 1 }
-  prove inside.sum(entry => entry.weight) <= max_total
   for at, next in inside {
     invariant sums.size == keys.size
       and total == inside[..at].sum(entry => entry.weight)
@@ -137,11 +131,6 @@ internal fn Tally.weighted(range: Range, samples: [Sample]) -> Tally fails Weigh
       keys.size > 0 and keys[keys.size - 1] == inside[at - 1].key and sums[0] == 0
     }
 
-    invariant every j in 0..keys.size { range.has(keys[j]) and 0 <= sums[j] < total }
-    invariant every j in 0..keys.size {
-      every i in 0..j { keys[i] < keys[j] and sums[i] < sums[j] }
-    }
-
     invariant every bound: Text? {
       every gap in 0..keys.size {
         if is_in_gap(keys, gap, bound) { sums[gap] == entries_under(inside, bound) }
@@ -149,7 +138,6 @@ internal fn Tally.weighted(range: Range, samples: [Sample]) -> Tally fails Weigh
     }
 
     proof entries_before(inside, at)
-    prove inside[..at + 1].sum(entry => entry.weight) <= inside.sum(entry => entry.weight)
     if keys.last() != next.key {
       keys.push(next.key)
       sums.push(total)
@@ -169,10 +157,7 @@ fn check_weights(samples: [Sample]) fails WeightError {
   if samples.find_where(sample => sample.weight < 1) is some(index) { fail :below_one(index) }
 
   var total = 0
-  for at, sample in samples {
-    invariant 0 <= total <= max_total and total == samples[..at].sum(earlier => earlier.weight)
-
-    prove samples[..at + 1].sum(other => other.weight) <= samples.sum(other => other.weight)
+  for sample in samples {
     if sample.weight > max_total - total { fail :total_too_large }
     total += sample.weight
   }

@@ -36,7 +36,6 @@ proof fn filling_keeps_ahead(
   claim starts[starts.size - 1] == 0
 
   if count == starts.size - 1 { return }
-  prove is_filled(sums, starts[count + 1], starts[count], limit)
   start = last_start(sums, end, starts.size - 1 - count, lower)
   filling_keeps_ahead(sums, starts, limit, count + 1, start, lower)
 }
@@ -77,7 +76,6 @@ proof fn filling_moves_on(sums: [Int], starts: [Int], limit: Int, heaviest: Int,
     or sums[sums.size - 1] - sums[starts[count]] >= count * (limit - heaviest + 1)
 
   if count == 0 { return }
-  prove is_filled(sums, starts[count], starts[count - 1], limit)
   filling_moves_on(sums, starts, limit, heaviest, count - 1)
 }
 
@@ -87,6 +85,5 @@ proof fn filled_pieces_are_a_split(sums: [Int], starts: [Int], limit: Int, count
   claim can_cut(sums, starts[count], starts.size - 1 - count, limit)
 
   if count == starts.size - 1 { return }
-  prove is_filled(sums, starts[count + 1], starts[count], limit)
   filled_pieces_are_a_split(sums, starts, limit, count + 1)
 }

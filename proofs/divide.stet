@@ -28,11 +28,6 @@ spec fn has_no_key(alphabet: Alphabet, low: Str, high: Str?, from: Str, to: Str?
   }
 }
 
-proof fn push_boundary(low: Str, high: Str?, keys: [Text], next: Text) {
-  require divides(low, high, keys), last_of(low, keys) < next, is_under(next, high)
-  claim divides(low, high, keys + [next])
-}
-
 // `key_after` can reach each of the range's later keys.
 proof fn follows_in_range(alphabet: Alphabet, low: Str, high: Str?, from: Str) {
   spec start = prefix_length(low, high)

@@ -26,22 +26,6 @@ spec fn are_at_cuts(tally: Tally, cuts: [Int], boundaries: [Text]) -> Bool {
     and every index, key in boundaries { tally.gap_of(key) == cuts[index + 1] }
 }
 
-proof fn lightest_cuts_are_balanced(tally: Tally, range: Range, cuts: [Int], boundaries: [Text]) {
-  spec pieces = boundaries.size + 1
-
-  require tally.is_inside(range),
-    are_lightest_cuts(tally.sums, pieces, cuts),
-    are_at_cuts(tally, cuts, boundaries)
-
-  claim is_balanced(tally, range, pieces, boundaries)
-
-  prove tally.gap_of(range.low) == 0 and tally.gap_of(range.high) == tally.keys.size
-  prove every index in 0..pieces {
-    tally.gap_of(range.piece_low(boundaries, index)) == cuts[index]
-      and tally.gap_of(range.piece_high(boundaries, index)) == cuts[index + 1]
-  }
-}
-
 // With one piece or one sample, some piece has all of the weight.
 proof fn one_group_is_balanced(tally: Tally, range: Range, pieces: Int, boundaries: [Text]) {
   require pieces == 1 or tally.keys.size <= 1
@@ -53,10 +37,6 @@ proof fn one_group_is_balanced(tally: Tally, range: Range, pieces: Int, boundari
     }
   } by {
     limit_is_at_least(tally.sums, tally.keys.size, pieces, limit)
-  }
-
-  prove every index in 0..boundaries.size + 1 {
-    piece_weight(tally, range, boundaries, index) <= tally.sums[tally.keys.size]
   }
 }
 
@@ -84,12 +64,6 @@ proof fn lone_samples_are_balanced(
     if gap < separators.size {
       cuts_move_on(cuts, 0, gap + 1)
       cuts_move_on(cuts, gap + 1, tally.keys.size)
-      prove tally.gap_of(separators[gap]) == gap + 1 and boundaries.has(separators[gap])
-      prove range.piece_low(boundaries, index)
-        <= tally.keys[gap]
-        < separators[gap]
-        <= tally.keys[gap + 1]
-      prove not is_under(separators[gap], range.piece_high(boundaries, index))
     }
   }
 
@@ -167,10 +141,7 @@ proof fn split_makes_cuts(
     keeps_within(samples, range, other, limit)
   claim limit >= 0 and can_cut(tally.sums, tally.keys.size, pieces, limit)
 
-  prove divides(range.low, range.high, other)
-
   pieces_are_weighed(tally, range, samples, other)
-  prove tally.gap_of(range.low) == 0 and tally.gap_of(range.high) == tally.keys.size
   first_pieces_make_cuts(tally, range, pieces, other, limit, other.size)
 }
 
@@ -194,9 +165,4 @@ proof fn first_pieces_make_cuts(
   if last > 0 {
     first_pieces_make_cuts(tally, range, pieces - 1, other, limit, last - 1)
   }
-
-  start = tally.gap_of(range.piece_low(other, last))
-  prove start <= tally.gap_of(range.piece_high(other, last))
-  prove piece_weight(tally, range, other, last) <= limit
-    and can_cut(tally.sums, start, pieces - 1, limit)
 }

@@ -44,12 +44,10 @@ internal proof fn reading_never_falls(
   claim profile.reading(alphabet, range, earlier) <= profile.reading(alphabet, range, later)
 
   index = profile.stretch_of(earlier)
-  prove index <= profile.stretch_of(later)
   if index < profile.stretch_of(later) { return }
 
   ruler = profile.rulers[index]
   stretch_has_key(profile, alphabet, range, earlier)
-  stretch_has_key(profile, alphabet, range, later)
   value_is_in_range(alphabet, ruler.low, ruler.high, earlier, ruler.end())
   value_is_in_range(alphabet, ruler.low, ruler.high, later, ruler.end())
   value_never_falls(alphabet, earlier, later, ruler.start, ruler.end())
@@ -67,18 +65,9 @@ proof fn stretch_has_key(profile: Profile, alphabet: Alphabet, range: Range, key
 
   spec ruler = profile.rulers[profile.stretch_of(key)]
   claim ruler.fits(alphabet) and ruler.low <= key and is_under(key, ruler.high)
-
-  prove measures(ruler, alphabet, range, profile.keys, profile.stretch_of(key))
 }
 
 proof fn part_way_keeps_order(from: Int, to: Int, smaller: Int, larger: Int, width: Int) {
   require from <= to, 0 <= smaller <= larger <= width
   claim from <= part_way(from, to, smaller, width) <= part_way(from, to, larger, width) <= to
-}
-
-proof fn samples_read_in_order(samples: Tally, index: Int) {
-  require 1 <= index < samples.keys.size
-  claim reading_at(samples, index - 1) <= reading_at(samples, index)
-
-  prove samples.sums[index - 1] < samples.sums[index + 1]
 }

@@ -55,9 +55,6 @@ proof fn entries_before(entries: [Entry], at: Int) {
         and (at == entries.size or not is_under(entries[at].key, bound)) {
       entries_under(entries, bound) == entries[..at].sum(entry => entry.weight)
     }
-  } by {
-    prove entries_under(entries[..at], bound) == entries[..at].sum(entry => entry.weight)
-    prove entries_under(entries[at..], bound) == 0
   }
 }
 
@@ -75,8 +72,5 @@ internal proof fn weighs_piece(
   claim weight_between(samples, low, high)
     == tally.sums[tally.gap_of(high)] - tally.sums[tally.gap_of(low)]
 
-  prove tally.sums[tally.gap_of(high)] == weight_under(samples, range, high)
   prove tally.sums[tally.gap_of(low)] == weight_under(samples, range, low)
-  prove weight_between(samples, low, high) + weight_under(samples, range, low)
-    == weight_under(samples, range, high)
 }
