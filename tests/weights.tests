@@ -35,7 +35,12 @@ test "a further piece goes to the part with the most weight per piece, the earli
 
 test "a heavy part with no key left is passed over" {
   expect in_decimal(4, [("19", 1), ("2", 100)], "1", "20") == ["133", "167", "2"]
-  expect in_decimal(Int.max_value(), [("1", 1), ("100", 10.pow(18) - 1)], "1", "10000")
+}
+
+test "asking for every piece ends when the keys run out, however uneven the weights" {
+  alphabet = Alphabet.by_position(List.filled(5, "01"))
+  samples = [Sample("1", 1), Sample("100", 10.pow(18) - 1)]
+  expect weighted_boundaries(alphabet, Range("1", "10000"), Int.max_value(), samples)
     == ["10", "100", "1000"]
 }
 
