@@ -21,7 +21,7 @@ fn main() {
   print_pieces(pieces, names)
 
   Console.print("The third worker's scan:")
-  gauge = Gauge(alphabet, pieces[2])
+  gauge = Gauge(alphabet, pieces[2], samples)
   for batch in names.filter(name => gauge.range.has(name)).chunks(5_000) {
     name = batch[batch.size - 1]
     Console.print("  {name} {(100.0 * gauge.progress(name)).to_fixed(0).pad_start(3)}%")
