@@ -10,7 +10,7 @@ can be subtracted and divided like numbers, however long their keys are.
 Add this folder to your project with `stet add PATH local/keyrange`.
 
 ```stet
-import local/keyrange { Alphabet, Gauge, Range }
+import local/keyrange { Alphabet, Gauge, Range, Sample }
 
 fn main() {
   hex = Alphabet(keyrange.hex)
@@ -25,6 +25,11 @@ fn main() {
   samples = ["objects/a01f", "objects/a2c4", "objects/a7e0", "objects/a913"]
   Console.print("{keyrange.boundaries(hex, objects, 2, samples)}")
 
+  // A weight says how much work a sample stands for. Pieces and progress can both follow it.
+  rows = [Sample("objects/2", 600), Sample("objects/6", 100), Sample("objects/a", 100)]
+  Console.print("{keyrange.weighted_boundaries(hex, objects, 2, rows)}")
+  Console.print("{Gauge.weighted(hex, objects, rows).progress("objects/6")}")
+
   Console.print(keyrange.between(hex, "a", "b") else "no room")
   Console.print("{Gauge(hex, objects).progress("objects/c0")}")
 }
@@ -34,6 +39,8 @@ objects/ up to objects/55
 objects/55 up to objects/aa
 objects/aa up to objects0
 ["objects/a5"]
+["objects/4"]
+0.8125
 a8
 0.75
 ```
@@ -47,18 +54,31 @@ demo/main.stet shares a lopsided directory between four workers, and follows one
 | `Range(low, high)`, `Range.all()` | The keys from `low` up to but not including `high`, in byte order. A `high` of `none` is no limit. `range.has(key)` tests a key. |
 | `split(alphabet, range, pieces, samples)` | A list of ranges. `samples` can be left out. |
 | `boundaries(alphabet, range, pieces, samples)` | Just the keys between those ranges. |
+| `weighted_split(…)`, `weighted_boundaries(…)` | The same two, for a list of `Sample(key, weight)`. A weight is a whole number, such as rows or bytes. |
 | `between(alphabet, low, high)` | The shortest key strictly between two, or none if there isn't one. It avoids a key like "10", which leaves no room after "1", unless there's no other. |
-| `Gauge(alphabet, range).progress(key)` | How much of the range is before the key, from 0 to 1. Make the gauge once for a scan. |
+| `Gauge(alphabet, range, samples).progress(key)` | How much of the range is before the key, from 0 to 1. Make the gauge once for a scan. `samples` can be left out. |
+| `Gauge.weighted(alphabet, range, samples)` | A gauge that follows weighted samples. |
 
 Reversed bounds fail with `ReversedBounds`, and an unusable alphabet with `AlphabetError`. `pieces`
 has to be at least 1: check a number from outside with `PieceCount.of(n)`. The pieces are returned
 all at once, so they have to fit in memory.
 
+Samples may come in any order. Plain ones weigh 1 each and their repeats count once, while a
+repeated key's weights are added. Those outside the range are ignored, so every worker can be given
+the same list, and if fewer than two remain they change nothing. A weight below 1, or a list that
+totals more than 10^18, fails with `WeightError`, whether or not those samples are in the range.
+
 ## What to expect
 - **Without samples, pieces are equally wide.** Each boundary may move by a twentieth of a piece to
   be shorter, or to the nearest key if the alphabet's positions run out.
-- **With samples, pieces hold equal numbers of them,** to within one. Take them at random, and take
-  plenty: a hundred for each piece typically evens the real work to about 10%.
+- **With plain samples, pieces hold equal numbers of them,** to within one. Take them at random, and
+  take plenty: a hundred for each piece typically evens the real work to about 10%.
+- **With weights, the heaviest piece is as light as it can be.** With more pieces than samples, each
+  sample gets a part of the range, and each further piece goes to the part with the most weight per
+  piece.
+- **With samples, progress follows them.** At a sample it reads the weight of the earlier ones and
+  half of its own, over the total, though the low bound always reads 0. From one to the next it
+  moves as it would in a range with those two as its bounds.
 - **There are fewer pieces only if the keys run out.** In decimal, only "10" and "100" lie between
   "1" and "1000", so that range has at most three pieces.
 - **Keys needn't keep to the alphabet.** Every key is still in exactly one piece, and progress still
@@ -75,6 +95,11 @@ These are from bench/main.stet, on one core, with keys of 24 bytes.
 | 1,000 pieces from a million unsorted samples | 0.2 s |
 | A million calls of `between` | 0.2 s |
 | A million estimates | 0.03 s |
+| 1,000 pieces from a million weighted samples | 0.2 s |
+| A million pieces from them | 0.8 s |
+| A gauge from them | 0.4 s |
+| A million estimates from that gauge, in order | 0.3 s |
+| The same, in no order | 2 s |
 
 ## How sure it is
 Below, a key *exists* if it's strictly between the bounds, and the alphabet spells all of it after
@@ -84,33 +109,42 @@ the start that the range's keys share.
 - No call panics, overflows or loops forever. That leaves out running out of memory, and passing a
   `pieces` below 1, which is checked in your own code.
 - Boundaries are strictly increasing in byte order, and strictly between the bounds.
-- The pieces of `split` start at the low bound, end at the high one, and meet end to end. Every key
-  in the range is in exactly one piece, and no other key is in any. No piece is empty unless the
-  range is.
+- The pieces of `split` and `weighted_split` start at the low bound, end at the high one, and meet
+  end to end. Every key in the range is in exactly one piece, and no other key is in any. No piece
+  is empty unless the range is.
 - There are never more pieces than were asked for, and fewer only if every key that exists is
   already a boundary.
 - Without samples, every boundary is a key that exists, and is within a twentieth of a piece of its
   place. That distance is proved for up to 2^31 pieces, where the alphabet has enough positions to
   make a piece 1,024 units of its last digit wide.
+- No other split into as many pieces has a lighter heaviest piece than `weighted_boundaries` gives.
+  A piece's weight is that of the samples in it, added up from the list that you passed.
+- Weights are refused exactly when one is below 1, or they total more than 10^18.
 - `between` returns a key that exists, and none only if there's no such key.
-- Progress stays between 0 and 1, and never falls as the key advances. It's 1 from the high bound
-  on, and otherwise 0 up to the low bound. Inside the range it's the key's share of the way, in at
-  least 2^41 steps, unless the alphabet's positions run out or the bounds are the same fraction.
+- With any samples and weights, progress stays between 0 and 1, and never falls as the key advances.
+  It's 1 from the high bound on, and otherwise 0 up to the low bound.
+- Without samples, progress inside the range is the key's share of the way, in at least 2^41 steps,
+  unless the alphabet's positions run out or the bounds are the same fraction.
 - An alphabet has just the characters that it was given. It's refused exactly when a position has
   none, or the part that repeats has fewer than two.
 - `Range` and `between` refuse bounds exactly when they're reversed.
 
 The claims are in keyrange.stet, gauge.stet, alphabet.stet and range.stet. What they mean by a key's
-fraction is defined in fraction.stet, and by the shared start in prefix.stet. None of them rests on
-a check at run time.
+fraction is defined in fraction.stet, by the shared start in prefix.stet, and by weight in
+tally.stet. None of them rests on a check at run time.
 
 **Only tested,** by examples, against a plain model that uses big integers and tries every spelling,
 and at large sizes in test/large.stet:
-- With samples, pieces get equal shares of them, and boundaries keep to the alphabet if the bounds
-  and the samples do. With more pieces than samples, each sample's part is divided evenly. The
-  parts get equal shares of the pieces as far as their keys allow, and the earlier ones take any
-  that are left over.
+- With plain samples, pieces get equal shares of them, and boundaries keep to the alphabet if the
+  bounds and the samples do.
+- With no more pieces than samples, every piece holds one, and the choice among equally light splits
+  is the one in NOTES.md.
+- With more pieces than samples, each sample's part is divided evenly. The parts share the pieces by
+  weight as far as their keys allow, and the earlier one wins a tie.
+- With samples, progress inside the range is within 10^-9 of the readings described above.
+- Distinct samples of equal weight give just the answers that plain ones do, and fewer than two
+  samples in the range change nothing.
 - Pieces are even where the alphabet has too few positions for the proof above.
 - Boundaries are short, and the key from `between` is the shortest, and then the middle one.
 - Without samples, keys that end in their position's first character are the last resort.
-- `split` cuts at the very keys that `boundaries` returns.
+- `split` cuts at the very keys that `boundaries` returns, and the same goes for the weighted calls.

@@ -54,9 +54,9 @@ internal fn lightest_cuts(sums: [Int], pieces: Int) -> List<Int> {
     (start, later) = (cuts[number - 1], pieces - number)
     share = Int(i128(number) * sums[end] / pieces)
     most = min(share, sums[start] + limit)
+    proof filling_moves_on(sums, earliest, limit, limit, later)
 
     // This piece needs a sample, and so does each of the later ones.
-    proof filling_moves_on(sums, earliest, limit, limit, later)
     var gap = max(start + 1, earliest[later])
     while gap < end - later and sums[gap + 1] <= most {
       invariant start < gap <= end - later

@@ -281,6 +281,7 @@ fn divide_parts(
   parts
 }
 
+// Settles each part's share. Dividing a part is how it finds out whether that part has the keys.
 fn share_out(
   alphabet: Alphabet,
   range: Range,
