@@ -4,7 +4,6 @@
 
 part proofs/profile
 
-import hint
 import ./alphabet { Alphabet }
 import ./fraction { value_is_in_range, value_never_falls }
 import ./range { Range, bounds_of_part, is_under }
@@ -61,9 +60,6 @@ internal fn Profile.reading(self, alphabet: Alphabet, range: Range, key: Str) ->
     @rulers[at].mark(alphabet, key),
     @rulers[at].width,
   )
-
-  // Inlined, this would slow down the estimates that have no samples.
-  hint.no_inline()
 
   index = @stretch_of(key)
   (from, to) = (@readings[index], @readings[index + 1])
