@@ -2,7 +2,7 @@
 
 part proofs/tally
 
-import ./range { Range, is_under }
+import ./range { Range, is_before, is_under }
 
 // The most that a list of samples may weigh.
 internal const max_total = 1_000_000_000_000_000_000
@@ -160,6 +160,23 @@ fn check_weights(samples: [Sample]) fails WeightError {
   for sample in samples {
     if sample.weight > max_total - total { fail :total_too_large }
     total += sample.weight
+  }
+}
+
+// The samples that are in a range, out of the keys and sums that were kept from another tally.
+internal fn Tally.within(range: Range, keys: [Text], sums: [Int]) -> Tally {
+  proved require sums.size == keys.size + 1, are_sums(sums)
+  proved require every j in 0..keys.size {
+    every i in 0..j { keys[i] < keys[j] }
+  }
+
+  claim result.is_inside(range)
+
+  first = keys.partition_point(key => key < range.low)
+  count = keys[first..].partition_point(key => is_before(key, range.high))
+  Tally {
+    keys: List.filled_by(count, index => keys[first + index][..]),
+    sums: List.filled_by(count + 1, gap => sums[first + gap] - sums[first]),
   }
 }
 

@@ -10,6 +10,16 @@ test "weighted samples with the same key are added, and those outside the range 
   expect Tally.weighted(Range("7", "8"), samples).total() == 0
 }
 
+test "a narrower range keeps its own samples, with their weights" {
+  keys: List<Text> = ["1", "3", "5", "7"]
+  sums = [0, 2, 8, 9, 13]
+  tally = Tally.within(Range(each("2", "3"), each("6", "7")), keys, sums)
+  expect tally.keys == ["3", "5"] and tally.sums == [0, 6, 7]
+  expect Tally.within(Range.all(), keys, sums).sums == sums
+  expect Tally.within(each(Range("", "1"), Range("3", "3"), Range("8", none)), keys, sums).sums
+    == [0]
+}
+
 test "a weight below 1 is refused, in the range or not" {
   samples = [Sample("3", each(1, Int.max_value())), Sample("1", each(0, -1, Int.min_value()))]
   expect Tally.weighted(each(Range.all(), Range("2", "6")), samples) fails :below_one(1)
