@@ -1,6 +1,7 @@
-// Estimates how far a scan has come through a range.
+// Estimates how far a scan has come through a range, and hands over half of what's left.
 
 import ./alphabet { Alphabet }
+import ./divide
 import ./fraction {
   is_flat_from, offset_to, radix_at, value_is_in_range, value_never_falls, width_to,
 }
@@ -96,6 +97,22 @@ pub fn Gauge.progress(self, key: Str) -> F64 {
   // A range has no width if the alphabet can't tell its keys apart.
   if @ruler.width == 0 { return 0.0 }
   F64(@ruler.mark_of(@alphabet, key)) / F64(@ruler.width)
+}
+
+// Cuts what's left after the key that the scan has reached, as a split into two would, and returns
+// the later piece for another worker. The gauge's range then ends at the cut, and its progress is
+// measured against that. If there's nothing left to split, it returns none and changes nothing.
+pub fn Gauge.hand_over(edit self, reached: Str) -> Range? {
+  left = try @range.rest_from(reached)
+  [cut] = divide.by_samples(@alphabet, left, 2, @samples_in(left)) else return none
+  pieces = @range.cut_at([cut])
+  self = Gauge.following(@alphabet, pieces[0], @samples_in(pieces[0]))
+  pieces[1]
+}
+
+// A lone sample isn't kept, since it changes neither a cut nor an estimate.
+fn Gauge.samples_in(self, range: Range) -> Tally {
+  if @profile is some(profile) { profile.samples_in(range) } else { Tally.plain(range, []) }
 }
 
 // This holds for any two keys, whether or not they're in the range or the alphabet.

@@ -1,5 +1,5 @@
 // Splits a range of text keys into even pieces without listing the keys, finds a short key between
-// two others, and estimates how far a scan has come.
+// two others, estimates how far a scan has come, and lets it hand over half of what's left.
 
 pub module
 

@@ -15,7 +15,13 @@ internal const full_reading = 1 << 61
 
 // The samples' keys cut a range into stretches. Each has its own ruler, so it's measured finely
 // however long a start its ends share. Stretch n goes from reading n to the next.
-internal type Profile { keys: List<Text>, rulers: List<Ruler>, readings: List<Int> }
+// The tally's sums are kept so that a handover can weigh part of the range.
+internal type Profile {
+  keys: List<Text>,
+  sums: List<Int>,
+  rulers: List<Ruler>,
+  readings: List<Int>,
+}
 
 internal fn Profile.new(alphabet: Alphabet, range: Range, samples: Tally) -> Profile {
   proved require samples.is_inside(range)
@@ -38,7 +44,13 @@ internal fn Profile.new(alphabet: Alphabet, range: Range, samples: Tally) -> Pro
     rulers.push(Ruler(alphabet, low, high, max_resolution))
   }
 
-  Profile { keys, rulers, readings }
+  Profile { keys, sums: samples.sums, rulers, readings }
+}
+
+internal fn Profile.samples_in(self, range: Range) -> Tally {
+  claim result.is_inside(range)
+
+  Tally.within(range, @keys, @sums)
 }
 
 // The weight of the earlier samples and half of this one's, as a share of the total.

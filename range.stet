@@ -32,6 +32,12 @@ pub fn Range.has(self, key: Str) -> Bool {
   @low <= key and is_before(key, @high)
 }
 
+// The range's keys from this one on, or none if the key is at or past the high bound.
+internal fn Range.rest_from(self, key: Str) -> Range? {
+  if not is_before(key, @high) { return none }
+  Range { low: max(key, @low), high: @high }
+}
+
 // Whether a key comes before a high bound, where none is after every key.
 internal fn is_before(key: Str, high: Str?) -> Bool {
   if high is some(end) { key < end } else { true }

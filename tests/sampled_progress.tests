@@ -2,7 +2,7 @@ import keyrange { Alphabet, Gauge, Range, Sample }
 import random
 import ./model
 
-fn expect_readings(gauge: Gauge, keys: [Str], expected: [F64]) {
+pub fn expect_readings(gauge: Gauge, keys: [Str], expected: [F64]) {
   expect keys.size == expected.size
   for index, key in keys { expect (gauge.progress(key) - expected[index]).abs() <= 1e-9 }
 }

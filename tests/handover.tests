@@ -1,0 +1,111 @@
+import keyrange { Alphabet, Gauge, Range, Sample }
+import random { Rng }
+import ./model
+import ./sampled_progress { expect_readings }
+
+test "a scan hands over the later half of what's left, and is measured against the rest" {
+  var gauge = Gauge(Alphabet(keyrange.decimal), Range.all())
+  expect gauge.hand_over("2") == Range("6", none)
+  expect gauge.range == Range("", "6")
+  expect_readings(gauge, ["3", "45", "6", "7"], [0.5, 0.75, 1.0, 1.0])
+}
+
+test "a scan can hand over again" {
+  var gauge = Gauge(Alphabet(keyrange.decimal), Range.all())
+  _ = gauge.hand_over("2")
+  expect gauge.hand_over("4") == Range("5", "6")
+  expect_readings(gauge, ["4", "45", "5"], [0.8, 0.9, 1.0])
+}
+
+test "a handover follows plain samples" {
+  var gauge = Gauge(Alphabet(keyrange.decimal), Range.all(), ["1", "3", "5", "7", "9"])
+  expect gauge.hand_over("2") == Range("6", none)
+  expect_readings(gauge, ["3", "5", "6"], [0.5, 5.0 / 6.0, 1.0])
+}
+
+test "a handover follows weights" {
+  samples = [Sample("1", 2), Sample("3", 6), Sample("5", 2), Sample("7", 2), Sample("9", 2)]
+  var gauge = Gauge.weighted(Alphabet(keyrange.decimal), Range.all(), samples)
+  expect gauge.hand_over("2") == Range("4", none)
+  expect_readings(gauge, ["3", "35", "4"], [0.625, 0.8125, 1.0])
+}
+
+test "a key before the low bound counts as the low bound" {
+  var gauge = Gauge(Alphabet(keyrange.decimal), Range("2", "6"))
+  expect gauge.hand_over("1") == Range("4", "6")
+  expect gauge.range == Range("2", "4") and gauge.progress("3") == 0.5
+}
+
+test "nothing is handed over at or past the high bound" {
+  var gauge = Gauge(Alphabet(keyrange.decimal), Range("2", "6"))
+  expect gauge.hand_over(each("6", "7")) is none
+  expect gauge.range == Range("2", "6")
+}
+
+test "nothing is handed over from an empty range" {
+  var gauge = Gauge(Alphabet(keyrange.decimal), Range("2", "2"))
+  expect gauge.hand_over(each("1", "2", "3")) is none
+  expect gauge.range == Range("2", "2")
+}
+
+test "nothing is handed over if what's left can't be split" {
+  var gauge = Gauge(Alphabet.by_position([keyrange.decimal]), Range("2", "6"))
+  expect gauge.hand_over("5") is none
+  expect gauge.range == Range("2", "6") and gauge.progress("5") == 0.75
+}
+
+test "a handover keeps a folder's name" {
+  var gauge = Gauge(Alphabet(keyrange.hex), Range("objects/", "objects0"))
+  expect gauge.hand_over("objects/8") == Range("objects/c", "objects0")
+  expect gauge.progress("objects/9") == 0.75
+}
+
+test "a scan that's stuck at one key can hand over a thousand times" {
+  var gauge = Gauge(Alphabet("01"), Range.all())
+  for zeros in 0..1000 { expect gauge.hand_over("1")?.low == "1{"0".repeat(zeros)}1" }
+}
+
+test "handovers agree with splitting and measuring by hand" (seed: u64) {
+  var rng = random.new(seed)
+  case = model.random_case(edit rng)
+  keys = case.random_keys(edit rng, 30)
+  expect_handovers_as_by_hand(edit rng, case, keys)
+}
+
+test "the same holds for long keys and large alphabets" (seed: u64) {
+  var rng = random.new(seed)
+  case = model.random_large_case(edit rng)
+  keys = case.random_long_keys(edit rng, 30)
+  expect_handovers_as_by_hand(edit rng, case, keys)
+}
+
+// Hands over at several keys, in order or not, beside a caller who kept the whole list of samples.
+fn expect_handovers_as_by_hand(edit rng: Rng, case: model.Case, keys: [Text]) {
+  alphabet = case.scheme.alphabet()
+  count = rng.below(keys.size)
+  samples = model.weigh_at_random(edit rng, keys[..count])
+  var gauge = Gauge.weighted(alphabet, Range(case.low, case.high), samples)
+  var stops = rng.sample(keys, 8)
+  if rng.chance(0.5) { stops.sort() }
+  for reached in stops {
+    before = gauge
+    given = gauge.hand_over(reached)
+    expect given == later_half(alphabet, before.range, samples, reached)
+    piece = given else {
+      expect gauge.range == before.range
+      for key in keys { expect gauge.progress(key) == before.progress(key) }
+      continue
+    }
+
+    expect gauge.range == Range(case.low, piece.low) and piece.high == before.range.high
+    expect gauge.range.has(case.low) and piece.has(piece.low) and reached < piece.low
+    fresh = Gauge.weighted(alphabet, gauge.range, samples)
+    for key in keys { expect gauge.progress(key) == fresh.progress(key) }
+  }
+}
+
+fn later_half(alphabet: Alphabet, range: Range, samples: [Sample], reached: Str) -> Range? {
+  if range.high is some(high) and high <= reached { return none }
+  left = if reached < range.low { range } else { Range(reached, range.high) }
+  keyrange.weighted_split(alphabet, left, 2, samples).get(1)
+}
