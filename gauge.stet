@@ -13,9 +13,19 @@ import ./tally { Sample, Tally, WeightError, are_allowed }
 
 // The bounds are subtracted once, here, so that each estimate only has to read its key. With
 // two or more samples in the range, there's a profile to read it against instead.
-pub type Gauge { alphabet: Alphabet, pub readonly range: Range, ruler: Ruler, profile: Profile? }
+pub type Gauge {
+  alphabet: Alphabet,
+  pub readonly range: Range,
+  ruler: Ruler,
+  profile: Profile?,
+  floor: Floor?,
+}
   claim @ruler.low == @range.low and @ruler.high == @range.high and @ruler.fits(@alphabet)
   claim if @profile is some(profile) { profile.fits(@alphabet, @range) }
+
+// The key that the scan had reached at its last handover, and its progress there. The kept range
+// can read lower than that, as when it has only one sample, and progress must never fall.
+type Floor { reached: Text, progress: F64 }
 
 // With samples, estimates follow them instead of the alphabet. They may come in any order. Repeats
 // count once, samples outside the range are ignored, and if fewer than two remain they change
@@ -24,6 +34,7 @@ pub fn Gauge.new(take alphabet: Alphabet, take range: Range, samples: [Str] = []
   claim terminates
   claim result.range == old range and identical(result.alphabet, old alphabet)
   claim if samples.size < 2 { not result.follows_samples() }
+  claim every key: Text { result.floor_at(key) == 0.0 }
 
   // It reads enough digits to tell 2^41 steps apart, unless more digits would add nothing.
   claim result.steps() >= 1 << 41
@@ -43,6 +54,10 @@ pub fn Gauge.weighted(take alphabet: Alphabet, take range: Range, samples: [Samp
     result.range == old range and identical(result.alphabet, old alphabet)
   }
 
+  claim if succeeds {
+    every key: Text { result.floor_at(key) == 0.0 }
+  }
+
   inside = Tally.weighted(range, samples)
   Gauge.following(alphabet, range, inside)
 }
@@ -52,7 +67,7 @@ fn Gauge.following(take alphabet: Alphabet, take range: Range, samples: Tally) -
 
   ruler = Ruler(alphabet, range.low, range.high, max_resolution)
   profile: Profile? = if samples.keys.size < 2 { none } else { Profile(alphabet, range, samples) }
-  Gauge { alphabet, range, ruler, profile }
+  Gauge { alphabet, range, ruler, profile, floor: none }
 }
 
 pub spec fn Gauge.follows_samples(self) -> Bool { @profile is not none }
@@ -68,6 +83,11 @@ pub spec fn Gauge.steps_to(self, key: Str) -> Int {
   offset_to(@alphabet, @range.low, @range.high, key, @depth())
 }
 
+// The least that a key can read. It's 0 until there has been a handover.
+pub spec fn Gauge.floor_at(self, key: Str) -> F64 {
+  if @floor is some(floor) and floor.reached <= key { floor.progress } else { 0.0 }
+}
+
 // The share of the range, or of its samples' weight, that lies before a key, from 0 to 1. It never
 // falls as the key advances. A key just short of the high bound can read as 1, so use `Range.has`
 // to tell when a scan is done.
@@ -77,10 +97,20 @@ pub fn Gauge.progress(self, key: Str) -> F64 {
   claim if not is_before(key, @range.high) { result == 1.0 }
   claim if key <= @range.low and is_before(key, @range.high) { result == 0.0 }
   claim if @range.has(key) and not @follows_samples() {
-    0 <= @steps_to(key) <= @steps() < 1 << 62
-      and result == if @steps() == 0 { 0.0 } else { F64(@steps_to(key)) / F64(@steps()) }
+    share = if @steps() == 0 { 0.0 } else { F64(@steps_to(key)) / F64(@steps()) }
+    0 <= @steps_to(key) <= @steps() < 1 << 62 and result == max(share, @floor_at(key))
   }
 
+  share = @share_before(key)
+  if @floor is some(floor) and share < floor.progress and floor.reached <= key {
+    return floor.progress
+  }
+
+  share
+}
+
+// Progress by the range and the samples alone.
+fn Gauge.share_before(self, key: Str) -> F64 {
   if not is_before(key, @range.high) { return 1.0 }
   proof if @range.low <= key {
     value_is_in_range(@alphabet, @range.low, @range.high, key, @depth())
@@ -101,12 +131,15 @@ pub fn Gauge.progress(self, key: Str) -> F64 {
 
 // Cuts what's left after the key that the scan has reached, as a split into two would, and returns
 // the later piece for another worker. The gauge's range then ends at the cut, and its progress is
-// measured against that. If there's nothing left to split, it returns none and changes nothing.
+// measured against that, but doesn't fall below what it had come to. If what's left can't be split,
+// it returns none and changes nothing.
 pub fn Gauge.hand_over(edit self, reached: Str) -> Range? {
   left = try @range.rest_from(reached)
   [cut] = divide.by_samples(@alphabet, left, 2, @samples_in(left)) else return none
   pieces = @range.cut_at([cut])
+  floor = Floor { reached, progress: @progress(reached) }
   self = Gauge.following(@alphabet, pieces[0], @samples_in(pieces[0]))
+  @floor = floor
   pieces[1]
 }
 

@@ -60,6 +60,29 @@ test "a handover keeps a folder's name" {
   expect gauge.progress("objects/9") == 0.75
 }
 
+test "progress waits where the kept range alone would make it fall" {
+  var gauge = Gauge(Alphabet(keyrange.decimal), Range.all(), ["1", "9"])
+  expect gauge.progress("1") == 0.25
+  expect gauge.hand_over("1") == Range("5", none)
+  expect_readings(gauge, ["", "05", "1", "11", "13", "5"], [0.0, 0.1, 0.25, 0.25, 0.26, 1.0])
+}
+
+test "progress goes on waiting through another handover" {
+  samples = [Sample("1", 9), Sample("9", 1)]
+  var gauge = Gauge.weighted(Alphabet(keyrange.decimal), Range.all(), samples)
+  expect gauge.progress("1") == 0.45
+  expect gauge.hand_over("1") == Range("5", none)
+  expect gauge.hand_over("1") == Range("3", "5")
+  expect_readings(gauge, ["1", "12", "15", "3"], [0.45, 0.45, 0.5, 1.0])
+}
+
+test "a handover trusts a key that's before the last one" {
+  var gauge = Gauge(Alphabet(keyrange.decimal), Range.all())
+  expect gauge.hand_over("6") == Range("8", none)
+  expect gauge.hand_over("2") == Range("5", "8")
+  expect_readings(gauge, ["2", "25", "5"], [0.4, 0.5, 1.0])
+}
+
 test "a scan that's stuck at one key can hand over a thousand times" {
   var gauge = Gauge(Alphabet("01"), Range.all())
   for zeros in 0..1000 { expect gauge.hand_over("1")?.low == "1{"0".repeat(zeros)}1" }
@@ -100,7 +123,11 @@ fn expect_handovers_as_by_hand(edit rng: Rng, case: model.Case, keys: [Text]) {
     expect gauge.range == Range(case.low, piece.low) and piece.high == before.range.high
     expect gauge.range.has(case.low) and piece.has(piece.low) and reached < piece.low
     fresh = Gauge.weighted(alphabet, gauge.range, samples)
-    for key in keys { expect gauge.progress(key) == fresh.progress(key) }
+    for key in keys {
+      would_fall = reached <= key and fresh.progress(key) < before.progress(reached)
+      expected = if would_fall { before.progress(reached) } else { fresh.progress(key) }
+      expect gauge.progress(key) == expected
+    }
   }
 }
 
