@@ -54,12 +54,15 @@ fn main() {
     "a gauge from a million weights",
     () => Int(Gauge.weighted(alphabet, range, samples).progress("objects/4") < 0.5),
   )
-  weighted = Gauge.weighted(alphabet, range, samples)
+  var weighted = Gauge.weighted(alphabet, range, samples)
   time(
     "a million estimates from it, in order",
     () => sorted.count(key => weighted.progress(key) < 0.5),
   )
   time("the same, in no order", () => keys.count(key => weighted.progress(key) < 0.5))
+
+  // It's slowest near the end, where the scan keeps nearly all of its samples.
+  time("a handover from it", () => Int(weighted.hand_over(sorted[million - 10]) is not none))
 
   close = Range("1{"f".repeat(million)}", "2")
   time("100 pieces between bounds of a megabyte", () => keyrange.split(alphabet, close, 100).size)

@@ -16,6 +16,7 @@ fn main() {
   many_samples()
   many_full_parts()
   many_weights()
+  many_handovers()
   one_heavy_part()
   heavy_full_parts()
   long_bounds()
@@ -79,6 +80,21 @@ fn many_weights() {
     "no piece is a whole sample over the mean",
     loads.all(load => load < total / 1000 + 10.pow(12)),
   )
+}
+
+// Ten handovers at one key each halve the samples that are left after it.
+fn many_handovers() {
+  alphabet = Alphabet(keyrange.decimal)
+  samples = List.filled_by(million, index => Sample(index.pow(2).zero_pad(12), 10.pow(12)))
+  var gauge = Gauge.weighted(alphabet, Range.all(), samples), left = 1 << 19
+  done = million - left
+  for _ in 0..10 {
+    given = gauge.hand_over(samples[done].key) else fail CheckFailed { rule: "there's a handover" }
+    left /= 2
+    check("half is handed over", samples.count(sample => given.has(sample.key)) == left)
+    reading = F64(2 * done + 1) / F64(2 * (done + left))
+    check("the rest is measured", (gauge.progress(samples[done].key) - reading).abs() <= 1e-9)
+  }
 }
 
 // The first part's proportion is about half of the further pieces, and it wins the rest one by one.
