@@ -3,9 +3,9 @@
 import ./alphabet { Alphabet }
 import ./divide
 import ./fraction {
-  is_flat_from, offset_to, radix_at, value_is_in_range, value_never_falls, width_to,
+  is_flat_from, is_in_place, offset_to, radix_at, value_is_in_range, value_never_falls, width_to,
 }
-import ./prefix { prefix_length }
+import ./prefix { exists_between, prefix_length }
 import ./profile { Profile, full_reading, reading_never_falls }
 import ./range { Range, is_before }
 import ./ruler { Ruler, max_resolution }
@@ -22,6 +22,9 @@ pub type Gauge {
 }
   claim @ruler.low == @range.low and @ruler.high == @range.high and @ruler.fits(@alphabet)
   claim if @profile is some(profile) { profile.fits(@alphabet, @range) }
+  claim if @floor is some(floor) {
+    0.0 <= floor.progress <= 1.0 and (@range.low < floor.reached or floor.progress == 0.0)
+  }
 
 // The key that the scan had reached at its last handover, and its progress there. The kept range
 // can read lower than that, as when it has only one sample, and progress must never fall.
@@ -134,11 +137,66 @@ fn Gauge.share_before(self, key: Str) -> F64 {
 // measured against that, but doesn't fall below what it had come to. If what's left can't be split,
 // it returns none and changes nothing.
 pub fn Gauge.hand_over(edit self, reached: Str) -> Range? {
+  spec had = old @range
+  spec from = if reached < had.low { had.low[..] } else { reached }
+
+  claim terminates
+  claim identical(@alphabet, old @alphabet)
+
+  // The two pieces make up just the range that it had, and neither is empty.
+  claim if result is some(given) {
+    @range.low == had.low and @range.high == given.low and given.high == had.high
+  }
+
+  claim if result is some(given) {
+    every key: Text { had.is_covered_at(key, [@range, given]) }
+  }
+
+  claim if result is some(given) { @range.has(@range.low) and given.has(given.low) }
+
+  // No key that the scan has come to is handed over, and its progress doesn't fall.
+  claim if result is some(given) {
+    every key: Text {
+      if key <= reached { not given.has(key) }
+    }
+  }
+
+  claim every key: Text {
+    if reached <= key { (old self).progress(reached) <= @progress(key) }
+  } by {
+    if reached <= key { progress_never_falls(self, reached, key) }
+  }
+
+  // The kept range is measured as finely as a new gauge's, and the floor is no higher than needed.
+  claim if result is not none {
+    @steps() >= 1 << 41
+      or radix_at(@alphabet, @depth()) == 0
+      or is_flat_from(@alphabet, @range.low, @range.high, @depth())
+  }
+
+  claim if result is not none {
+    every key: Text {
+      @floor_at(key) == if reached <= key { (old self).progress(reached) } else { 0.0 }
+    }
+  }
+
+  // It returns none only if no key is left to cut at, and then nothing changes.
+  claim if not is_before(reached, had.high) { result is none }
+  claim if result is none { identical(self, old self) }
+  claim if result is none {
+    every key: Text { not exists_between(@alphabet, from, had.high, key) }
+  }
+
+  // Without samples, the cut is halfway through what's left.
+  claim if result is some(given) and not (old self).follows_samples() {
+    is_in_place(@alphabet, from, had.high, given.low, 1, 2) and not @follows_samples()
+  }
+
   left = try @range.rest_from(reached)
   [cut] = divide.by_samples(@alphabet, left, 2, @samples_in(left)) else return none
   pieces = @range.cut_at([cut])
   floor = Floor { reached, progress: @progress(reached) }
-  self = Gauge.following(@alphabet, pieces[0], @samples_in(pieces[0]))
+  self = Gauge.following(copy @alphabet, pieces[0], @samples_in(pieces[0]))
   @floor = floor
   pieces[1]
 }

@@ -8,7 +8,7 @@ import ./alphabet { Alphabet }
 import ./fraction { value_is_in_range, value_never_falls }
 import ./range { Range, bounds_of_part, is_under }
 import ./ruler { Ruler, max_resolution }
-import ./tally { Tally }
+import ./tally { Tally, are_sums }
 
 // The reading at the high bound.
 internal const full_reading = 1 << 61
@@ -22,6 +22,10 @@ internal type Profile {
   rulers: List<Ruler>,
   readings: List<Int>,
 }
+  claim every j in 0..@keys.size {
+    every i in 0..j { @keys[i] < @keys[j] }
+  }
+  claim @sums.size == @keys.size + 1 and are_sums(@sums)
 
 internal fn Profile.new(alphabet: Alphabet, range: Range, samples: Tally) -> Profile {
   proved require samples.is_inside(range)

@@ -6,9 +6,6 @@ part of profile
 internal spec fn Profile.fits(self, alphabet: Alphabet, range: Range) -> Bool {
   @rulers.size == @keys.size + 1
     and @readings.size == @keys.size + 2
-    and (every j in 0..@keys.size {
-      every i in 0..j { @keys[i] < @keys[j] }
-    })
     and are_readings(@readings)
     and every index, ruler in @rulers { measures(ruler, alphabet, range, @keys, index) }
 }
