@@ -52,6 +52,8 @@ fn evenly(alphabet: Alphabet, low: Str, high: Str?, pieces: PieceCount) -> List<
     invariant missing >= 0 and boundaries.size + missing + marks.size - index == pieces - 1
     invariant divides(low, high, boundaries)
       and last_of(low, boundaries) == last_of(low, marks[..index])
+
+    // No key is skipped while some are still wanted.
     invariant if missing > 0 { has_keys_so_far(alphabet, low, high, boundaries) }
 
     (start, end) = bounds_of_part(low, high, marks, index)
@@ -182,7 +184,6 @@ internal fn by_samples(
       and last_of(range.low, boundaries) <= keys[cuts[group - 1]]
 
     gap = cuts[group]
-    prove cuts[group - 1] < gap < cuts[group + 1]
 
     // Sorted keys are scattered in memory, and with many pieces the next one is needed at once.
     if keys.get(gap + 1) is some(next) { next.bytes.prefetch(0) }

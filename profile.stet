@@ -36,7 +36,6 @@ internal fn Profile.new(alphabet: Alphabet, range: Range, samples: Tally) -> Pro
     invariant readings.size == index + 1 and are_readings(readings)
     invariant readings[index] <= if index == 0 { 0 } else { reading_at(samples, index - 1) }
 
-    prove index == 0 or range.low <= samples.keys[0] < key
     keys.push(key)
     readings.push(if key == range.low { 0 } else { reading_at(samples, index) })
   }

@@ -44,10 +44,11 @@ internal proof fn reading_never_falls(
   if index < profile.stretch_of(later) { return }
 
   ruler = profile.rulers[index]
-  stretch_has_key(profile, alphabet, range, earlier)
   value_is_in_range(alphabet, ruler.low, ruler.high, earlier, ruler.end())
   value_is_in_range(alphabet, ruler.low, ruler.high, later, ruler.end())
   value_never_falls(alphabet, earlier, later, ruler.start, ruler.end())
+
+  // Within a stretch, a later mark never gets a lower reading.
   part_way_keeps_order(
     profile.readings[index],
     profile.readings[index + 1],
@@ -55,13 +56,6 @@ internal proof fn reading_never_falls(
     ruler.mark(alphabet, later),
     ruler.width,
   )
-}
-
-proof fn stretch_has_key(profile: Profile, alphabet: Alphabet, range: Range, key: Str) {
-  require profile.fits(alphabet, range), range.has(key)
-
-  spec ruler = profile.rulers[profile.stretch_of(key)]
-  claim ruler.fits(alphabet) and ruler.low <= key and is_under(key, ruler.high)
 }
 
 proof fn part_way_keeps_order(from: Int, to: Int, smaller: Int, larger: Int, width: Int) {
