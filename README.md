@@ -1,7 +1,7 @@
 # keyrange
 A Stet package that splits a range of text keys into even pieces, without listing the keys. Use it
 to share a huge sorted directory, bucket or table between workers. It also finds a short key between
-two others, and estimates how far a scan has come.
+two others, estimates how far a scan has come, and lets a slow scan hand over half of what's left.
 
 It reads a key as the digits of a fraction. In hex, "8" is one half and "4" is a quarter, so ranges
 can be subtracted and divided like numbers, however long their keys are.
@@ -58,6 +58,7 @@ demo/main.stet shares a lopsided directory between four workers, and follows one
 | `between(alphabet, low, high)` | The shortest key strictly between two, or none if there isn't one. It avoids a key like "10", which leaves no room after "1", unless there's no other. |
 | `Gauge(alphabet, range, samples).progress(key)` | How much of the range is before the key, from 0 to 1. Make the gauge once for a scan. `samples` can be left out. |
 | `Gauge.weighted(alphabet, range, samples)` | A gauge that follows weighted samples. |
+| `gauge.hand_over(key)` | The later half of what's left after the key, as a range for another worker, or none. `gauge.range` is then what the scan keeps. |
 
 Reversed bounds fail with `ReversedBounds`, and an unusable alphabet with `AlphabetError`. `pieces`
 has to be at least 1: check a number from outside with `PieceCount.of(n)`. The pieces are returned
@@ -67,6 +68,36 @@ Samples may come in any order. Plain ones weigh 1 each and their repeats count o
 repeated key's weights are added. Those outside the range are ignored, so every worker can be given
 the same list, and if fewer than two remain they change nothing. A weight below 1, or a list that
 totals more than 10^18, fails with `WeightError`, whether or not those samples are in the range.
+
+## Handing over
+When one worker falls behind, give its gauge the key that it has reached. What's left is cut as a
+split into two would cut it, with the gauge's samples, and you get the later piece.
+
+```stet
+import local/keyrange { Alphabet, Gauge, Range }
+
+fn main() {
+  var gauge = Gauge(Alphabet(keyrange.hex), Range("objects/", "objects0"))
+  if gauge.hand_over("objects/8") is some(given) {
+    Console.print("another worker takes {given.low} up to {given.high else "the end"}")
+  }
+
+  // The scan has to stop at its new high bound, so test each key with `gauge.range.has(key)`.
+  Console.print("this one keeps {gauge.range.low} up to {gauge.range.high else "the end"}")
+  Console.print("{gauge.progress("objects/9")}")
+}
+```
+```text
+another worker takes objects/c up to objects0
+this one keeps objects/ up to objects/c
+0.75
+```
+
+A scan can hand over any number of times. A key before the low bound counts as the low bound. If the
+key is at or past the high bound, or what's left can't be split, you get none and nothing changes.
+
+Progress is then measured against the kept range, with the same samples. Where that would read lower
+than the scan had come to, as it can when only one sample is kept, it waits at its last reading.
 
 ## What to expect
 - **Without samples, pieces are equally wide.** Each boundary may move by a twentieth of a piece to
@@ -100,6 +131,7 @@ These are from bench/main.stet, on one core, with keys of 24 bytes.
 | A gauge from them | 0.4 s |
 | A million estimates from that gauge, in order | 0.3 s |
 | The same, in no order | 2 s |
+| A handover from that gauge | 0.25 s |
 
 ## How sure it is
 Below, a key *exists* if it's strictly between the bounds, and the alphabet spells all of it after
@@ -124,7 +156,14 @@ the start that the range's keys share.
 - With any samples and weights, progress stays between 0 and 1, and never falls as the key advances.
   It's 1 from the high bound on, and otherwise 0 up to the low bound.
 - Without samples, progress inside the range is the key's share of the way, in at least 2^41 steps,
-  unless the alphabet's positions run out or the bounds are the same fraction.
+  unless the alphabet's positions run out or the bounds are the same fraction. From a handover's key
+  on, it's the greater of that and the reading at that key just before.
+- What a scan keeps and what it hands over make up just the range that it had, and neither is empty.
+  It never hands over the key that it was given, or one before it.
+- After a handover, no key from that one on reads less than that key did before.
+- A handover gives none at or past the high bound, and otherwise only if no key exists in what's
+  left. The gauge is then unchanged.
+- Without samples, a handover cuts what's left in the middle, as nearly as a boundary is placed.
 - An alphabet has just the characters that it was given. It's refused exactly when a position has
   none, or the part that repeats has fewer than two.
 - `Range` and `between` refuse bounds exactly when they're reversed.
@@ -148,3 +187,5 @@ and at large sizes in test/large.stet:
 - Boundaries are short, and the key from `between` is the shortest, and then the middle one.
 - Without samples, keys that end in their position's first character are the last resort.
 - `split` cuts at the very keys that `boundaries` returns, and the same goes for the weighted calls.
+- A handover cuts at the very key that a split of what's left would. With samples, progress is then
+  that of a new gauge for the kept range, except where it would fall.
