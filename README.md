@@ -134,8 +134,9 @@ These are from bench/main.stet, on one core, with keys of 24 bytes.
 | A handover from that gauge | 0.25 s |
 
 ## How sure it is
-Below, a key *exists* if it's strictly between the bounds, and the alphabet spells all of it after
-the start that the range's keys share.
+Below, a key is *usable* if it's strictly between the bounds, and the alphabet spells all of it
+after the start that the range's keys share. In lowercase, "user1000" to "user9000" has no usable
+key, however many of your keys it holds.
 
 **Proved,** for every alphabet and for keys of any length, in the alphabet or not:
 - No call panics, overflows or loops forever. That leaves out running out of memory, and passing a
@@ -144,29 +145,36 @@ the start that the range's keys share.
 - The pieces of `split` and `weighted_split` start at the low bound, end at the high one, and meet
   end to end. Every key in the range is in exactly one piece, and no other key is in any. No piece
   is empty unless the range is.
-- There are never more pieces than were asked for, and fewer only if every key that exists is
-  already a boundary.
-- Without samples, every boundary is a key that exists, and is within a twentieth of a piece of its
-  place. That distance is proved for up to 2^31 pieces, where the alphabet has enough positions to
-  make a piece 1,024 units of its last digit wide.
+- There are never more pieces than were asked for, and fewer only if every usable key is already a
+  boundary.
+- Without samples, every boundary is a usable key, within a twentieth of a piece of where an exactly
+  even split would put it.
 - No other split into as many pieces has a lighter heaviest piece than `weighted_boundaries` gives.
   A piece's weight is that of the samples in it, added up from the list that you passed.
 - Weights are refused exactly when one is below 1, or they total more than 10^18.
-- `between` returns a key that exists, and none only if there's no such key.
+- `between` returns a usable key, and none only if there isn't one.
 - With any samples and weights, progress stays between 0 and 1, and never falls as the key advances.
   It's 1 from the high bound on, and otherwise 0 up to the low bound.
-- Without samples, progress inside the range is the key's share of the way, in at least 2^41 steps,
-  unless the alphabet's positions run out or the bounds are the same fraction. From a handover's key
-  on, it's the greater of that and the reading at that key just before.
+- Without samples, progress inside the range is the key's share of the way, except while it waits
+  after a handover. It's measured in at least 2^41 steps, unless the alphabet's positions run out or
+  the bounds are the same fraction.
 - What a scan keeps and what it hands over make up just the range that it had, and neither is empty.
-  It never hands over the key that it was given, or one before it.
-- After a handover, no key from that one on reads less than that key did before.
-- A handover gives none at or past the high bound, and otherwise only if no key exists in what's
-  left. The gauge is then unchanged.
-- Without samples, a handover cuts what's left in the middle, as nearly as a boundary is placed.
+- A scan never hands over the key that you pass, or one before it. From that key on, progress is
+  then at least what it was at that key.
+- A handover gives none at or past the high bound, and otherwise only if what's left has no usable
+  key. When it gives none, the gauge is unchanged.
+- Without samples, a handover cuts what's left in half, to within a twentieth of a half.
 - An alphabet has just the characters that it was given. It's refused exactly when a position has
   none, or the part that repeats has fewer than two.
 - `Range` and `between` refuse bounds exactly when they're reversed.
+
+Those proofs have two limits:
+- **Evenness,** of a split or a handover, is proved only for up to 2^31 pieces, each at least 1,024
+  steps wide at the alphabet's last position. So four hex positions, which make 65,536 steps, are
+  covered for up to 64 pieces of all keys. An alphabet that doesn't end always has enough steps,
+  unless the bounds are the same fraction, like "1" and "1000" in decimal.
+- **A handover goes by the key that you pass,** and not by any that the gauge saw before. If the
+  scan is already past that key, it can hand over keys that it has done, and its progress can fall.
 
 The claims are in keyrange.stet, gauge.stet, alphabet.stet and range.stet. What they mean by a key's
 fraction is defined in fraction.stet, by the shared start in prefix.stet, and by weight in
@@ -183,7 +191,8 @@ and at large sizes in test/large.stet:
 - With samples, progress inside the range is within 10^-9 of the readings described above.
 - Distinct samples of equal weight give just the answers that plain ones do, and fewer than two
   samples in the range change nothing.
-- Pieces are even where the alphabet has too few positions for the proof above.
+- Where the alphabet has too few positions for the proof of evenness, pieces are as even as those
+  positions allow. A longer bound is first cut off where the alphabet ends.
 - Boundaries are short, and the key from `between` is the shortest, and then the middle one.
 - Without samples, keys that end in their position's first character are the last resort.
 - `split` cuts at the very keys that `boundaries` returns, and the same goes for the weighted calls.
