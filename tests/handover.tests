@@ -76,11 +76,33 @@ test "progress goes on waiting through another handover" {
   expect_readings(gauge, ["1", "12", "15", "3"], [0.45, 0.45, 0.5, 1.0])
 }
 
-test "a handover trusts a key that's before the last one" {
+test "a late report counts as the furthest key that a handover was given" {
   var gauge = Gauge(Alphabet(keyrange.decimal), Range.all())
   expect gauge.hand_over("6") == Range("8", none)
-  expect gauge.hand_over("2") == Range("5", "8")
-  expect_readings(gauge, ["2", "25", "5"], [0.4, 0.5, 1.0])
+  expect gauge.hand_over("2") == Range("7", "8")
+  expect gauge.range == Range("", "7")
+  expect_readings(gauge, ["6"], [6.0 / 7.0])
+}
+
+test "reading progress tells the scan nothing" {
+  var gauge = Gauge(Alphabet(keyrange.decimal), Range.all())
+  expect gauge.progress("6") == 0.6
+  expect gauge.hand_over("2") == Range("6", none)
+}
+
+test "a key is remembered though what was left after it couldn't be split" {
+  var gauge = Gauge(Alphabet.by_position([keyrange.decimal]), Range("2", "6"))
+  expect gauge.hand_over("5") is none
+  expect gauge.hand_over("2") is none
+  expect gauge.range == Range("2", "6")
+  expect_readings(gauge, ["3", "5"], [0.25, 0.75])
+}
+
+test "a key is remembered though it was past the high bound" {
+  var gauge = Gauge(Alphabet(keyrange.decimal), Range("2", "6"))
+  expect gauge.hand_over("7") is none
+  expect gauge.hand_over("3") is none
+  expect gauge.range == Range("2", "6") and gauge.progress("3") == 0.25
 }
 
 test "a scan that's stuck at one key can hand over a thousand times" {
