@@ -110,6 +110,22 @@ test "a scan that's stuck at one key can hand over a thousand times" {
   for zeros in 0..1000 { expect gauge.hand_over("1")?.low == "1{"0".repeat(zeros)}1" }
 }
 
+test "in whatever order reports arrive, no work is given away or lost once it's done" (seed: u64) {
+  var rng = random.new(seed)
+  case = model.random_case(edit rng)
+  (keys, count) = (case.random_keys(edit rng, 30), rng.below(30))
+  samples = model.weigh_at_random(edit rng, keys[..count])
+  var gauge = Gauge.weighted(case.scheme.alphabet(), Range(case.low, case.high), samples)
+  reports = rng.sample(keys, 8)
+  for at, report in reports {
+    before = gauge
+    given = gauge.hand_over(report) else continue
+    expect reports[..at + 1].all(done => done < given.low)
+    furthest = reports[..at + 1].max() else report
+    expect before.progress(furthest) <= gauge.progress(furthest)
+  }
+}
+
 test "handovers agree with splitting and measuring by hand" (seed: u64) {
   var rng = random.new(seed)
   case = model.random_case(edit rng)
