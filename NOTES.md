@@ -1,10 +1,7 @@
 # Notes
 
 ## Open questions about the spec
-- May progress fall at a handover? The ticket measures it against the kept range, and that can read
-  lower, as when only one sample is kept. In decimal with the samples "1" and "9", a scan reads 0.25
-  at "1" and hands over from "5" on. The kept range alone would then read 0.22 at "11". SPEC.md and
-  rule 6 forbid that, so for now progress waits at 0.25 until the kept range's reading passes it.
+None.
 
 ## Rules that must always hold
 1. Every key in my range is in exactly one piece, and no other key is in any.
@@ -18,7 +15,7 @@
 7. Weights never cost me a piece, or leave a gap or an overlap. Distinct samples of equal weight
    give just the answers that plain ones do.
 8. What I keep and what I hand over make up just the range that I had, and neither is empty.
-9. I never hand over the key that I've reached, or one before it.
+9. I never hand over a key that I've given to any handover of this scan, or one before it.
 
 ## Other rules
 - Any text that the alphabet spells, however short, counts as a key. So with three decimal
@@ -65,10 +62,11 @@
   be off by 10^-9.
 
 ### Handovers
+- The key reached is the furthest that any of the scan's handovers was given, even one that gave
+  nothing. Reading progress tells the scan nothing, so across a handover rule 6 goes by that key.
 - What's left runs from the key reached, or the low bound if that's later, to the high bound. It's
   cut where a split into two cuts it, with the scan's samples, and the later piece is handed over.
-- At or past the high bound, or if what's left can't be split, nothing is handed over or changed.
+- At or past the high bound, or if what's left can't be split, nothing is handed over, and the range
+  and progress are unchanged.
 - Afterward, progress is that of a new gauge for the kept range, with the same samples. But from the
   key reached on, it's never less than it was at that key just before.
-- Each handover trusts the key that it's given, even one before the last handover's. Rules 6 and 9
-  then go by that key.

@@ -93,8 +93,10 @@ this one keeps objects/ up to objects/c
 0.75
 ```
 
-A scan can hand over any number of times. A key before the low bound counts as the low bound. If the
-key is at or past the high bound, or what's left can't be split, you get none and nothing changes.
+A scan can hand over any number of times, and its reports may arrive late: a key before the furthest
+one that any of its handovers was given counts as that furthest key. A key before the low bound
+counts as the low bound. If the key is at or past the high bound, or what's left can't be split, you
+get none. The range and the progress then stay as they were, but the key is still remembered.
 
 Progress is then measured against the kept range, with the same samples. Where that would read lower
 than the scan had come to, as it can when only one sample is kept, it waits at its last reading.
@@ -159,10 +161,10 @@ key, however many of your keys it holds.
   after a handover. It's measured in at least 2^41 steps, unless the alphabet's positions run out or
   the bounds are the same fraction.
 - What a scan keeps and what it hands over make up just the range that it had, and neither is empty.
-- A scan never hands over the key that you pass, or one before it. From that key on, progress is
-  then at least what it was at that key.
-- A handover gives none at or past the high bound, and otherwise only if what's left has no usable
-  key. When it gives none, the gauge is unchanged.
+- A scan never hands over a key that you've passed to any of its handovers, or one before it. From
+  the furthest of those keys on, progress is then at least what it was at that key.
+- A handover gives none if that furthest key is at or past the high bound, and otherwise only if
+  what's left has no usable key. When it gives none, the range and the progress are unchanged.
 - Without samples, a handover cuts what's left in half, to within a twentieth of a half.
 - An alphabet has just the characters that it was given. It's refused exactly when a position has
   none, or the part that repeats has fewer than two.
@@ -173,8 +175,9 @@ Those proofs have two limits:
   steps wide at the alphabet's last position. So four hex positions, which make 65,536 steps, are
   covered for up to 64 pieces of all keys. An alphabet that doesn't end always has enough steps,
   unless the bounds are the same fraction, like "1" and "1000" in decimal.
-- **A handover goes by the key that you pass,** and not by any that the gauge saw before. If the
-  scan is already past that key, it can hand over keys that it has done, and its progress can fall.
+- **A gauge knows only the keys that you pass to `hand_over`.** Reading progress tells it nothing.
+  If the scan is already past all of those keys, it can hand over keys that it has done, and its
+  progress can fall. So pass the latest key that the scan has reached.
 
 The claims are in keyrange.stet, gauge.stet, alphabet.stet and range.stet. What they mean by a key's
 fraction is defined in fraction.stet, by the shared start in prefix.stet, and by weight in

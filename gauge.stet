@@ -19,6 +19,9 @@ pub type Gauge {
   ruler: Ruler,
   profile: Profile?,
   floor: Floor?,
+
+  // The furthest key that any handover was given, even one that gave nothing.
+  furthest: Text,
 }
   claim @ruler.low == @range.low and @ruler.high == @range.high and @ruler.fits(@alphabet)
   claim if @profile is some(profile) { profile.fits(@alphabet, @range) }
@@ -26,8 +29,9 @@ pub type Gauge {
     0.0 <= floor.progress <= 1.0 and (@range.low < floor.reached or floor.progress == 0.0)
   }
 
-// The key that the scan had reached at its last handover, and its progress there. The kept range
-// can read lower than that, as when it has only one sample, and progress must never fall.
+// The key that the scan had reached when it last gave a piece away, and its progress there. The
+// kept range can read lower than that, as when it has only one sample, and progress must never
+// fall.
 type Floor { reached: Text, progress: F64 }
 
 // With samples, estimates follow them instead of the alphabet. They may come in any order. Repeats
@@ -38,6 +42,7 @@ pub fn Gauge.new(take alphabet: Alphabet, take range: Range, samples: [Str] = []
   claim result.range == old range and identical(result.alphabet, old alphabet)
   claim if samples.size < 2 { not result.follows_samples() }
   claim every key: Text { result.floor_at(key) == 0.0 }
+  claim result.furthest == ""
 
   // It reads enough digits to tell 2^41 steps apart, unless more digits would add nothing.
   claim result.steps() >= 1 << 41
@@ -61,6 +66,8 @@ pub fn Gauge.weighted(take alphabet: Alphabet, take range: Range, samples: [Samp
     every key: Text { result.floor_at(key) == 0.0 }
   }
 
+  claim if succeeds { result.furthest == "" }
+
   inside = Tally.weighted(range, samples)
   Gauge.following(alphabet, range, inside)
 }
@@ -70,7 +77,7 @@ fn Gauge.following(take alphabet: Alphabet, take range: Range, samples: Tally) -
 
   ruler = Ruler(alphabet, range.low, range.high, max_resolution)
   profile: Profile? = if samples.keys.size < 2 { none } else { Profile(alphabet, range, samples) }
-  Gauge { alphabet, range, ruler, profile, floor: none }
+  Gauge { alphabet, range, ruler, profile, floor: none, furthest: "" }
 }
 
 pub spec fn Gauge.follows_samples(self) -> Bool { @profile is not none }
@@ -135,13 +142,17 @@ fn Gauge.share_before(self, key: Str) -> F64 {
 // Cuts what's left after the key that the scan has reached, as a split into two would, and returns
 // the later piece for another worker. The gauge's range then ends at the cut, and its progress is
 // measured against that, but doesn't fall below what it had come to. If what's left can't be split,
-// it returns none and changes nothing.
+// it returns none and leaves the range and the progress as they were.
+//
+// Reports can arrive late, so a key before the furthest one that any handover was given counts as
+// that furthest key. Reading progress tells the gauge nothing.
 pub fn Gauge.hand_over(edit self, reached: Str) -> Range? {
   spec had = old @range
-  spec from = if reached < had.low { had.low[..] } else { reached }
+  spec furthest = if reached < old @furthest { (old @furthest)[..] } else { reached }
+  spec from = if furthest < had.low { had.low[..] } else { furthest }
 
   claim terminates
-  claim identical(@alphabet, old @alphabet)
+  claim identical(@alphabet, old @alphabet) and @furthest == furthest
 
   // The two pieces make up just the range that it had, and neither is empty.
   claim if result is some(given) {
@@ -157,14 +168,14 @@ pub fn Gauge.hand_over(edit self, reached: Str) -> Range? {
   // No key that the scan has come to is handed over, and its progress doesn't fall.
   claim if result is some(given) {
     every key: Text {
-      if key <= reached { not given.has(key) }
+      if key <= furthest { not given.has(key) }
     }
   }
 
   claim every key: Text {
-    if reached <= key { (old self).progress(reached) <= @progress(key) }
+    if furthest <= key { (old self).progress(furthest) <= @progress(key) }
   } by {
-    if reached <= key { progress_never_falls(self, reached, key) }
+    if furthest <= key { progress_never_falls(self, furthest, key) }
   }
 
   // The kept range is measured as finely as a new gauge's, and the floor is no higher than needed.
@@ -176,13 +187,13 @@ pub fn Gauge.hand_over(edit self, reached: Str) -> Range? {
 
   claim if result is not none {
     every key: Text {
-      @floor_at(key) == if reached <= key { (old self).progress(reached) } else { 0.0 }
+      @floor_at(key) == if furthest <= key { (old self).progress(furthest) } else { 0.0 }
     }
   }
 
-  // It returns none only if no key is left to cut at, and then nothing changes.
-  claim if not is_before(reached, had.high) { result is none }
-  claim if result is none { identical(self, old self) }
+  // It returns none only if no key is left to cut at, and then it only remembers the key.
+  claim if not is_before(furthest, had.high) { result is none }
+  claim if result is none { identical(self, Gauge { ..old self, furthest: @furthest }) }
   claim if result is none {
     every key: Text { not exists_between(@alphabet, from, had.high, key) }
   }
@@ -192,11 +203,13 @@ pub fn Gauge.hand_over(edit self, reached: Str) -> Range? {
     is_in_place(@alphabet, from, had.high, given.low, 1, 2) and not @follows_samples()
   }
 
-  left = try @range.rest_from(reached)
+  if @furthest < reached { @furthest = reached }
+  left = try @range.rest_from(@furthest)
   [cut] = divide.by_samples(@alphabet, left, 2, @samples_in(left)) else return none
   pieces = @range.cut_at([cut])
-  floor = Floor { reached, progress: @progress(reached) }
+  floor = Floor { reached: @furthest, progress: @progress(@furthest) }
   self = Gauge.following(copy @alphabet, pieces[0], @samples_in(pieces[0]))
+  @furthest = floor.reached
   @floor = floor
   pieces[1]
 }

@@ -148,9 +148,10 @@ fn expect_handovers_as_by_hand(edit rng: Rng, case: model.Case, keys: [Text]) {
   var gauge = Gauge.weighted(alphabet, Range(case.low, case.high), samples)
   var stops = rng.sample(keys, 8)
   if rng.chance(0.5) { stops.sort() }
-  for reached in stops {
+  for at, stop in stops {
     before = gauge
-    given = gauge.hand_over(reached)
+    given = gauge.hand_over(stop)
+    reached = stops[..at + 1].max() else stop
     expect given == later_half(alphabet, before.range, samples, reached)
     piece = given else {
       expect gauge.range == before.range
