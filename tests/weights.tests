@@ -28,6 +28,23 @@ test "the heaviest piece is as light as it can be, and every piece holds a sampl
   expect in_decimal(3, [("1", 1), ("3", 1), ("5", 1), ("7", 1), ("9", 20)]) == ["6", "8"]
 }
 
+// The boundaries of ten pieces of "00" to "99", where one weighs 1,000 and the others 1.
+fn around_heavy(heavy: Int) -> List<Text> {
+  samples = List.filled_by(100, at => Sample(at.zero_pad(2), if at == heavy { 1000 } else { 1 }))
+  weighted_boundaries(Alphabet(keyrange.decimal), Range.all(), 10, samples)
+}
+
+test "one heavy sample doesn't starve the pieces beside it" {
+  expect around_heavy(0) == ["01", "12", "23", "34", "45", "56", "67", "78", "89"]
+  expect around_heavy(99) == ["11", "22", "33", "44", "55", "66", "77", "88", "99"]
+  expect around_heavy(50) == ["11", "22", "33", "44", "5", "51", "67", "78", "89"]
+}
+
+test "a sample under the mean can be over the level, which needn't be whole" {
+  light = ["3", "4", "5", "6", "7", "8", "9"].map(key => (key, 1))
+  expect in_decimal(4, light + [("1", 100), ("2", 10)]) == ["2", "3", "6"]
+}
+
 test "a further piece goes to the part with the most weight per piece, the earlier on a tie" {
   expect in_decimal(6, [("2", 5), ("8", 1)]) == ["1", "2", "3", "4", "5"]
   expect in_decimal(4, [("2", 2), ("8", 1)]) == ["16", "33", "5"]
