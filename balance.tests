@@ -23,6 +23,22 @@ test "equal weights are cut at each boundary's share of the samples, rounded dow
   }
 }
 
+test "equal samples share their pieces evenly, whatever heavy ones are at the ends" (seed: u64) {
+  var rng = random.new(seed)
+  (before, count, after) = (rng.below(4), rng.between(1, 60), rng.below(4))
+  (weight, shares) = (rng.between(1, 1000), rng.between(1, count))
+  var weights = List.filled(count, weight)
+  for at in 0..before + after {
+    heavy = count * weight * rng.between(1, 10.pow(rng.below(13)))
+    weights.insert(if at < before { 0 } else { weights.size }, heavy)
+  }
+
+  cuts = lightest_cuts(sums_of(weights), before + shares + after)
+  for piece in before..before + shares {
+    expect count / shares <= cuts[piece + 1] - cuts[piece] <= count.ceil_div(shares)
+  }
+}
+
 test "the cuts are those that trying every split would choose" (seed: u64) {
   var rng = random.new(seed), weights = List<Int>()
   most = [2, 5, 30, 10.pow(17)][rng.below(4)]
@@ -36,19 +52,57 @@ test "the cuts are those that trying every split would choose" (seed: u64) {
   }
 }
 
+test "the same holds for weights of very different sizes" (seed: u64) {
+  var rng = random.new(seed), weights = List<Int>()
+  bits = [4, 8, 57][rng.below(3)]
+  for _ in 0..rng.between(1, 10) { weights.push(rng.between(1, 1 << rng.below(bits))) }
+
+  sums = sums_of(weights)
+  for pieces in 1..sums.size {
+    expect lightest_cuts(sums, pieces) == try_every_split(sums, pieces)
+  }
+}
+
 fn try_every_split(sums: [Int], pieces: Int) -> List<Int> {
   end = sums.size - 1
   splits = every_split(end, pieces)
   lightest = splits.map(cuts => heaviest_piece(sums, cuts)).min()
   var left = splits.filter(cuts => heaviest_piece(sums, cuts) == lightest)
+  weights = List.filled_by(end, at => sums[at + 1] - sums[at])
+  level = try_every_level(weights, pieces)
   for number in 1..pieces {
     possible = left.map(cuts => cuts[number])
-    in_share = possible.filter(gap => i128(sums[gap]) * pieces <= i128(sums[end]) * number)
+    in_share = possible.filter(
+      gap => counted(weights[..gap], level) * pieces <= counted(weights, level) * number
+    )
     chosen = in_share.max() else possible.min()
     left.retain(cuts => cuts[number] == chosen)
   }
 
   left[0]
+}
+
+// Levels are counted in this many parts of a unit, which makes them whole for up to ten pieces.
+const parts = 2520
+
+// The total when each weight counts as at most the level.
+fn counted(weights: [Int], level: i128) -> i128 {
+  var total = i128(0)
+  for weight in weights { total += min(i128(weight) * parts, level) }
+  total
+}
+
+// Any level is what some of the lightest samples weigh, over some number of pieces.
+fn try_every_level(weights: [Int], pieces: Int) -> i128 {
+  var largest = i128(0)
+  for sum in sums_of(weights.sorted()) {
+    for shares in 1..=pieces {
+      level = i128(sum) * parts / shares
+      if counted(weights, level) == level * pieces { largest = max(largest, level) }
+    }
+  }
+
+  largest
 }
 
 // Every way to cut the samples before a gap into pieces that each hold one.
