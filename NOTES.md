@@ -52,6 +52,9 @@ None.
 - With no more pieces than samples, every piece holds a sample. Of the splits with the lightest
   heaviest piece, the boundaries are chosen one at a time, from the first. Boundary j of n pieces
   takes the latest possible gap that has at most j/n of the total before it, or else the earliest.
+- That total and the weight before the gap count each sample as at most the level. The level is the
+  largest number, whole or not, for which the weights then add up to n times the level. Everything
+  else uses the true weights.
 - With more pieces than samples, each sample gets a part of the range, and one piece. Each further
   piece goes to the part with the most weight per piece so far, the earlier on a tie, passing over
   parts with no key left. Each part is divided evenly.

@@ -106,9 +106,10 @@ than the scan had come to, as it can when only one sample is kept, it waits at i
   be shorter, or to the nearest key if the alphabet's positions run out.
 - **With plain samples, pieces hold equal numbers of them,** to within one. Take them at random, and
   take plenty: a hundred for each piece typically evens the real work to about 10%.
-- **With weights, the heaviest piece is as light as it can be.** With more pieces than samples, each
-  sample gets a part of the range, and each further piece goes to the part with the most weight per
-  piece.
+- **With weights, the heaviest piece is as light as it can be.** Within that, boundaries aim at equal
+  shares of the weight, where a very heavy sample counts as just one share, so that the other pieces
+  share the rest. With more pieces than samples, each sample gets a part of the range, and each
+  further piece goes to the part with the most weight per piece.
 - **With samples, progress follows them.** At a sample it reads the weight of the earlier ones and
   half of its own, over the total, though the low bound always reads 0. From one to the next it
   moves as it would in a range with those two as its bounds.
@@ -188,7 +189,7 @@ and at large sizes in test/large.stet:
 - With plain samples, pieces get equal shares of them, and boundaries keep to the alphabet if the
   bounds and the samples do.
 - With no more pieces than samples, every piece holds one, and the choice among equally light splits
-  is the one in NOTES.md.
+  is the one in NOTES.md. Equal samples share their pieces evenly if the heavy ones are at the ends.
 - With more pieces than samples, each sample's part is divided evenly. The parts share the pieces by
   weight as far as their keys allow, and the earlier one wins a tie.
 - With samples, progress inside the range is within 10^-9 of the readings described above.

@@ -5,6 +5,7 @@
 
 part proofs/balance
 
+import ./level { even_cuts }
 import ./tally { are_sums }
 
 // Whether the samples before a gap fit in some number of pieces, with none heavier than a limit.
@@ -35,7 +36,8 @@ internal spec fn are_lightest_cuts(sums: [Int], pieces: Int, cuts: [Int]) -> Boo
 // Returns the gap at which each piece starts, and then the last gap.
 //
 // Of the gaps that still allow the lightest split, each boundary takes the latest that has at most
-// its share of the total before it, or else the earliest.
+// its share of the total before it, or else the earliest. For those shares alone, a sample counts
+// as at most the level.
 internal fn lightest_cuts(sums: [Int], pieces: Int) -> List<Int> {
   proved require are_sums(sums), 1 <= pieces < sums.size
   claim are_lightest_cuts(sums, pieces, result)
@@ -43,6 +45,7 @@ internal fn lightest_cuts(sums: [Int], pieces: Int) -> List<Int> {
   end = sums.size - 1
   limit = lightest_limit(sums, pieces)
   earliest = fill_from_end(sums, pieces, limit)
+  even = even_cuts(sums, pieces)
   proof limit_is_at_least(sums, end, pieces, limit)
   var cuts: List<Int> = [0]
   for number in 1..pieces {
@@ -52,13 +55,11 @@ internal fn lightest_cuts(sums: [Int], pieces: Int) -> List<Int> {
     }
 
     (start, later) = (cuts[number - 1], pieces - number)
-    share = Int(i128(number) * sums[end] / pieces)
-    most = min(share, sums[start] + limit)
     proof filling_moves_on(sums, earliest, limit, limit, later)
 
     // This piece needs a sample, and so does each of the later ones.
     var gap = max(start + 1, earliest[later])
-    while gap < end - later and sums[gap + 1] <= most {
+    while gap < min(end - later, even[number]) and sums[gap + 1] - sums[start] <= limit {
       invariant start < gap <= end - later
         and earliest[later] <= gap
         and sums[gap] - sums[start] <= limit

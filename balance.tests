@@ -9,8 +9,8 @@ test "the heaviest piece comes before each boundary's share" {
 }
 
 test "every piece holds a sample, wherever a heavy one is" {
-  expect lightest_cuts(sums_of([20, 1, 1, 1, 1]), 3) == [0, 1, 2, 5]
-  expect lightest_cuts(sums_of([1, 1, 1, 1, 20]), 3) == [0, 3, 4, 5]
+  expect lightest_cuts(sums_of([20, 1, 1, 1, 1]), 3) == [0, 1, 3, 5]
+  expect lightest_cuts(sums_of([1, 1, 1, 1, 20]), 3) == [0, 2, 4, 5]
 }
 
 test "equal weights are cut at each boundary's share of the samples, rounded down" {

@@ -16,6 +16,7 @@ fn main() {
   many_samples()
   many_full_parts()
   many_weights()
+  many_heavy_samples()
   many_handovers()
   one_heavy_part()
   heavy_full_parts()
@@ -80,6 +81,18 @@ fn many_weights() {
     "no piece is a whole sample over the mean",
     loads.all(load => load < total / 1000 + 10.pow(12)),
   )
+}
+
+// The heavy samples' weights halve from one to the next, so the level takes several passes to find.
+fn many_heavy_samples() {
+  var samples = List.filled_by(million, index => Sample("1{index.zero_pad(6)}", 1))
+  for bits in 10..59 { samples.push(Sample("0{bits}", 1 << bits)) }
+  keys = keyrange.weighted_boundaries(Alphabet(keyrange.decimal), Range.all(), 49 + 1000, samples)
+  check("heavy samples leave every piece", keys.size == 49 + 999)
+  for index, key in keys[48..] {
+    before = samples[..million].partition_point(sample => sample.key < key)
+    check("the light samples are shared evenly", before == index * 1000)
+  }
 }
 
 // Ten handovers at one key each halve the samples that are left after it.

@@ -24,8 +24,8 @@ test "fewer than two different samples change nothing" {
 
 test "the heaviest piece is as light as it can be, and every piece holds a sample" {
   expect in_decimal(3, [("1", 2), ("3", 3), ("5", 5), ("7", 1), ("9", 1)]) == ["4", "6"]
-  expect in_decimal(3, [("1", 20), ("3", 1), ("5", 1), ("7", 1), ("9", 1)]) == ["2", "4"]
-  expect in_decimal(3, [("1", 1), ("3", 1), ("5", 1), ("7", 1), ("9", 20)]) == ["6", "8"]
+  expect in_decimal(3, [("1", 20), ("3", 1), ("5", 1), ("7", 1), ("9", 1)]) == ["2", "6"]
+  expect in_decimal(3, [("1", 1), ("3", 1), ("5", 1), ("7", 1), ("9", 20)]) == ["4", "8"]
 }
 
 // The boundaries of ten pieces of "00" to "99", where one weighs 1,000 and the others 1.
