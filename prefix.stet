@@ -85,6 +85,24 @@ internal proof fn prefix_is_shared(low: Str, high: Str?, key: Str) {
   }
 }
 
+// No longer text is shared: unless the prefix is all of the low bound, some key in the range leaves
+// that bound at the very next character.
+pub proof fn prefix_is_longest(low: Str, high: Str?) {
+  require is_under(low, high)
+
+  spec start = prefix_length(low, high)
+  claim start == length(low) or any key: AnyKey {
+    key.is_in(low, high) and code_at(key.bytes, start) != code_at(low, start)
+  }
+}
+
+// A key of any size. `any key: Text` would leave out those too long to be in memory.
+pub spec data AnyKey { bytes: List<u8> }
+
+pub spec fn AnyKey.is_in(self, low: Str, high: Str?) -> Bool {
+  is_utf8(@bytes) and low <= @bytes and not (high is some(end) and end <= @bytes)
+}
+
 // A part of a range has at least the range's prefix, so it has all of the range's keys that it
 // spans.
 internal proof fn part_keeps_prefix(low: Str, high: Str?, from: Str, to: Str?) {

@@ -24,16 +24,24 @@ pub fn Case.is_inside(self, key: Str) -> Bool {
   @low < key and not (@high is some(high) and high <= key)
 }
 
-// The characters that every key in the range starts with.
+// The longest text that every key in the range starts with. It follows the low bound until some
+// key in the range has a later character.
 pub fn Case.prefix(self) -> Text {
   var prefix = ""
   for char in @low.chars {
-    if @high == "{prefix}{Char.of(u32(Int(char) + 1)) else char}" { return "{prefix}{char}" }
-    if not (@high else "").starts_with("{prefix}{char}") { break }
+    if char_after(char) is some(later) and @is_inside("{prefix}{later}") { break }
     prefix.push_char(char)
   }
 
   prefix
+}
+
+fn char_after(char: Char) -> Char? {
+  for code in Int(char) + 1..0x11_0000 {
+    if Char.of(u32(code)) is some(later) { return later }
+  }
+
+  none
 }
 
 // Whether a key is the prefix followed by the alphabet's characters.
@@ -120,10 +128,22 @@ pub fn Scheme.random_key(self, edit rng: Rng, start: Str, most: Int) -> Text {
   key
 }
 
+// Bounds that part at neighboring characters, or nearly, as a folder's do. The low one may go on
+// with Unicode's last character.
+fn random_folder(edit rng: Rng, scheme: Scheme) -> Case {
+  chars = ['a', 'b', '\u{d7fe}', '\u{d7ff}', '\u{e000}', '\u{e001}', '\u{10fffe}', '\u{10ffff}']
+  (start, at) = (scheme.random_key(edit rng, "", 1), rng.below(chars.size))
+  lasts = "\u{10ffff}".repeat(rng.below(3))
+  low = scheme.random_key(edit rng, "{start}{chars[at]}{lasts}", 2)
+  next = chars.get(at + 1) else return Case { scheme, low, high: none }
+  Case { scheme, low, high: scheme.random_key(edit rng, "{start}{next}", 1) }
+}
+
 pub fn random_case(edit rng: Rng) -> Case {
   var scheme = Scheme { positions: [], rest: none }
   for _ in 0..rng.below(6) { scheme.positions.push(random_chars(edit rng, 1)) }
   if rng.chance(0.5) { scheme.rest = random_chars(edit rng, 2) }
+  if rng.chance(0.2) { return random_folder(edit rng, scheme) }
 
   start = scheme.random_key(edit rng, "", 1)
   a = scheme.random_key(edit rng, start, 5)
