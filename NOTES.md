@@ -6,7 +6,8 @@ None.
 ## Rules that must always hold
 1. Every key in my range is in exactly one piece, and no other key is in any.
 2. Boundaries are strictly increasing in byte order, and lie strictly between my bounds.
-3. I get the number of pieces that I asked for, and fewer only when the keys have run out.
+3. I get the number of pieces that I asked for, and fewer only when the keys after my range's shared
+   start have run out.
 4. The pieces are even: in width, or in their shares of my samples' weight if I gave some. With at
    least as many samples as pieces, no other split into that many has a lighter heaviest piece.
 5. A key between two others is really between them, and is found whenever there is one.
@@ -29,8 +30,9 @@ None.
   "ffffffff" counts as "ff", and the keys after "ff" have no width.
 - There's no limit on pieces, so asking for billions stops the program when its memory runs out.
 - Equal bounds are an empty range. It splits into one empty piece, and progress is 1 at its bound.
-- The start that every key in a range shares is kept as it is, and needn't be in the alphabet. That
-  includes the slash of a range like "logs/" to "logs0". Positions still count from the key's start.
+- The shared start of a range that isn't empty is the longest text that all of its keys begin with.
+  It's kept as it is, and needn't be in the alphabet. That includes the slash of "logs/" to "logs0",
+  and all of the low bound of "a\u{10ffff}" to "b". Positions still count from the key's start.
 - If the bounds and the samples are in the alphabet after that start, so is every boundary.
 - A character outside its position's alphabet counts as the next one that's in it, and the rest of
   that key is ignored. So is whatever comes after an alphabet's last position.

@@ -138,8 +138,8 @@ These are from bench/main.stet, on one core, with keys of 24 bytes.
 
 ## How sure it is
 Below, a key is *usable* if it's strictly between the bounds, and the alphabet spells all of it
-after the start that the range's keys share. In lowercase, "user1000" to "user9000" has no usable
-key, however many of your keys it holds.
+after the range's *shared start*, which is the longest text that all of the range's keys begin with.
+In lowercase, "user1000" to "user9000" has no usable key, however many of your keys it holds.
 
 **Proved,** for every alphabet and for keys of any length, in the alphabet or not:
 - No call panics, overflows or loops forever. That leaves out running out of memory, and passing a
@@ -148,6 +148,8 @@ key, however many of your keys it holds.
 - The pieces of `split` and `weighted_split` start at the low bound, end at the high one, and meet
   end to end. Every key in the range is in exactly one piece, and no other key is in any. No piece
   is empty unless the range is.
+- Every key in a range begins with the start that's kept. Unless the range is empty, they don't all
+  begin with any longer text.
 - There are never more pieces than were asked for, and fewer only if every usable key is already a
   boundary.
 - Without samples, every boundary is a usable key, within a twentieth of a piece of where an exactly
@@ -180,9 +182,9 @@ Those proofs have two limits:
   If the scan is already past all of those keys, it can hand over keys that it has done, and its
   progress can fall. So pass the latest key that the scan has reached.
 
-The claims are in keyrange.stet, gauge.stet, alphabet.stet and range.stet. What they mean by a key's
-fraction is defined in fraction.stet, by the shared start in prefix.stet, and by weight in
-tally.stet. None of them rests on a check at run time.
+The claims are in keyrange.stet, gauge.stet, alphabet.stet, range.stet and prefix.stet. What they
+mean by a key's fraction is defined in fraction.stet, and by weight in tally.stet. None of them
+rests on a check at run time.
 
 **Only tested,** by examples, against a plain model that uses big integers and tries every spelling,
 and at large sizes in test/large.stet:

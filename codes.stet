@@ -6,6 +6,7 @@ pub spec fn code_at(key: [u8], index: Int) -> Int {
   opaque
 
   claim (result >= 0) == (0 <= index < length(key)) and -1 <= result < 0x11_0000
+  claim not (0xd800 <= result <= 0xdfff)
 
   proof codes_are_in_range(key)
 
@@ -88,7 +89,7 @@ internal proof fn first_chars_in_order(a: [u8], b: [u8]) {
 
 proof fn codes_are_in_range(key: [u8]) {
   decreases key.size
-  claim every code in utf8_chars(key) { 0 <= code < 0x11_0000 }
+  claim every code in utf8_chars(key) { 0 <= code < 0xd800 or 0xe000 <= code < 0x11_0000 }
 
   if key.size > 0 and utf8_whole(key, 0) { codes_are_in_range(key[utf8_width(key[0])..]) }
 }
@@ -155,6 +156,18 @@ internal proof fn push_code(key: [u8], char: Char) {
   spec longer = key + utf8_of(Int(char))
   claim is_utf8(longer) and length(longer) == length(key) + 1
   claim agree(key, longer, length(key)) and code_at(longer, length(key)) == Int(char)
+}
+
+// A key, cut off after some of its characters.
+internal spec fn first_chars(key: [u8], count: Int) -> [u8] {
+  require 0 <= count <= length(key)
+  decreases count
+  claim is_utf8(result) and length(result) == count and agree(key, result, count)
+
+  if count == 0 { return [] }
+  (start, code) = (first_chars(key, count - 1), code_at(key, count - 1))
+  proof push_code(start, Char(u32(code)))
+  start + utf8_of(code)
 }
 
 internal proof fn codes_of_chars(key: Str) {

@@ -1,20 +1,40 @@
 // The start that all of a range's keys share. It's kept as it is, so it needn't be in the alphabet.
 
 import ./alphabet { Alphabet, spells }
-import ./codes { agree, char_at_offset, code_at, fork, length, order_of }
+import ./codes {
+  agree, char_at_offset, code_at, first_chars, fork, length, order_at, order_of, push_code,
+}
 import ./range { is_under }
 
-// The number of characters that the bounds share, and one more in a range like "logs/" to "logs0".
+const last_code = 0x10_ffff
+
+// The number of characters in the longest text that all of a range's keys begin with, as
+// `prefix_is_shared` and `prefix_is_longest` show. In an empty range, it's all of the low bound.
 pub spec fn prefix_length(low: Str, high: Str?) -> Int {
   opaque
 
   claim 0 <= result <= length(low)
 
-  end = high else return 0
+  end = high else return past_last_codes(low, 0)
   at = fork(low, end)
   is_folder =
-    at < length(low) and length(end) == at + 1 and code_at(end, at) == code_at(low, at) + 1
-  if is_folder { at + 1 } else { at }
+    at < length(low) and length(end) == at + 1 and code_at(end, at) == next_code(code_at(low, at))
+  if is_folder { past_last_codes(low, at + 1) } else { at }
+}
+
+// No character has a code point from D800 to DFFF.
+spec fn next_code(code: Int) -> Int {
+  if code == 0xd7ff { 0xe000 } else { code + 1 }
+}
+
+// The first position, from this one on, that doesn't have Unicode's last character.
+spec fn past_last_codes(key: Str, from: Int) -> Int {
+  require 0 <= from <= length(key)
+  decreases length(key) - from
+  claim from <= result <= length(key) and code_at(key, result) != last_code
+  claim every index in from..result { code_at(key, index) == last_code }
+
+  if code_at(key, from) == last_code { past_last_codes(key, from + 1) } else { from }
 }
 
 // Whether a key exists between two bounds: it's strictly between them, and the alphabet spells all
@@ -36,7 +56,7 @@ internal fn range_prefix(low: Str, high: Str?) -> Str {
   claim low.is_boundary(result.size) and result == low[..result.size]
   claim length(result) == prefix_length(low, high)
 
-  end = high else return ""
+  end = high else return with_last_chars(low, 0)
   shared = shared_prefix(low, end)
   proof char_at_offset(low, shared.size)
   proof char_at_offset(end, shared.size)
@@ -44,8 +64,35 @@ internal fn range_prefix(low: Str, high: Str?) -> Str {
   (high_char, high_size) = end.bytes.decode_char(shared.size) else return shared
   prove Int(low_char) == code_at(low, length(shared))
   prove Int(high_char) == code_at(end, length(shared))
-  is_next = Int(high_char) == Int(low_char) + 1 and end.size == shared.size + high_size
-  if is_next { low[..shared.size + low_size] } else { shared }
+  is_next = are_neighbors(low_char, high_char) and end.size == shared.size + high_size
+  if is_next { with_last_chars(low, shared.size + low_size) } else { shared }
+}
+
+fn are_neighbors(char: Char, next: Char) -> Bool {
+  Int(next) == Int(char) + 1 or char == '\u{d7ff}' and next == '\u{e000}'
+}
+
+// Extends a start of the low bound over any run of Unicode's last character. A key can't leave the
+// bound there, since there's no later character for it to have.
+fn with_last_chars(low: Str, from: Int) -> Str {
+  proved require low.is_boundary(from)
+  spec start = length(low.bytes[..from])
+  claim low.is_boundary(result.size) and result == low[..result.size]
+  claim length(result) == past_last_codes(low, start)
+
+  var size = from
+  proof char_at_offset(low, size)
+  while low.bytes.decode_char(size) is some((char, char_size)) and char == '\u{10ffff}' {
+    invariant low.is_boundary(size)
+      and start <= length(low.bytes[..size]) <= past_last_codes(low, start)
+    decreases low.size - size
+
+    proof char_at_offset(low, size)
+    size += char_size
+  }
+
+  proof char_at_offset(low, size)
+  low[..size]
 }
 
 // The longest run of whole characters that both keys start with.
@@ -79,10 +126,8 @@ internal proof fn prefix_is_shared(low: Str, high: Str?, key: Str) {
   claim if low <= key and is_under(key, high) { agree(low, key, start) }
   claim if agree(low, key, start) and high is some(end) { agree(low, end, start) or key < end }
 
-  if high is some(end) {
-    order_of(low, key)
-    order_of(key, end)
-  }
+  order_of(low, key)
+  if high is some(end) { order_of(key, end) }
 }
 
 // No longer text is shared: unless the prefix is all of the low bound, some key in the range leaves
@@ -94,6 +139,16 @@ pub proof fn prefix_is_longest(low: Str, high: Str?) {
   claim start == length(low) or any key: AnyKey {
     key.is_in(low, high) and code_at(key.bytes, start) != code_at(low, start)
   }
+
+  if start == length(low) { return }
+  if high is some(end) { order_of(low, end) }
+  prove code_at(low, start) < last_code
+  (prefix, later) = (first_chars(low, start), next_code(code_at(low, start)))
+  push_code(prefix, Char(u32(later)))
+  key = AnyKey { bytes: prefix + utf8_of(later) }
+  order_at(low, key.bytes, start)
+  if high is some(end) { order_of(key.bytes, end) }
+  prove key.is_in(low, high) and code_at(key.bytes, start) != code_at(low, start)
 }
 
 // A key of any size. `any key: Text` would leave out those too long to be in memory.

@@ -149,6 +149,9 @@ fn long_bounds() {
 
   padded = keyrange.boundaries(alphabet, Range("1", "1{zeros}"), 3)
   check("a million zeros have keys between", padded == ["10", "100"])
+
+  lasts = "\u{10ffff}".repeat(million)
+  check("a long start is kept", keyrange.between(alphabet, "a{lasts}", "b") == "a{lasts}5")
 }
 
 // The largest radix brings the arithmetic nearest to overflow, and most of all from a width that's

@@ -23,3 +23,14 @@ test "the low bound can go on after such a start" {
   expect boundaries(Alphabet(keyrange.decimal), Range("a\u{10ffff}2", "b"), 4)
     == ["a\u{10ffff}4", "a\u{10ffff}6", "a\u{10ffff}8"]
 }
+
+test "one more key in the range is enough to shorten the start" {
+  decimal = Alphabet(keyrange.decimal)
+  expect between(decimal, "a\u{d7ff}", "a\u{e000}\u{0}") is none
+  expect between(decimal, "a\u{10ffff}", "b\u{0}") is none
+}
+
+test "the stretch between two samples has its own shared start" {
+  (low, high) = each(("a\u{d7ff}", "a\u{e000}"), ("a\u{10ffff}", "b"))
+  expect Gauge(Alphabet(keyrange.decimal), Range.all(), [low, high]).progress("{low}5") == 0.5
+}
