@@ -119,6 +119,29 @@ than the scan had come to, as it can when only one sample is kept, it waits at i
   never falls. But pieces and estimates are only as even as the real keys are spread over the
   alphabet, so choose the narrowest one that fits. If it spells no key in the range, as with
   "user1000" to "user9000" in lowercase, you get one piece unless you give samples.
+- **With few samples left, a handover can be far from half of the work, or hold none.** With fewer
+  than two, it halves the width that's left, wherever your keys are. Take the ids 0 to 9,999, padded
+  to 20 digits, with samples at 500, 1,500 and so on. In `Range.all()`, a scan at 8,600 hands over
+  55 times before it gives away an id. So end the range just past your last key: with the padded
+  10,000 as its high bound, the first handover gives 700 of the 1,400 ids. More samples help too,
+  until the scan comes to the last few of them.
+- **Getting all your pieces doesn't show that the alphabet fits.** In decimal, "2024-01-01" to
+  "2025-01-01" gives four pieces, with every date in the first, since "-" comes before the digits.
+  To find out, count some real keys in each piece with `piece.has(key)`. To share those dates, give
+  samples that are spread as they are. One for each month makes pieces of 91, 91, 92 and 92 days:
+
+```stet
+import local/keyrange { Alphabet, Range }
+
+fn main() {
+  year = Range("2024-01-01", "2025-01-01")
+  months = List.filled_by(12, index => "2024-{(index + 1).zero_pad(2)}-01")
+  Console.print("{keyrange.boundaries(Alphabet(keyrange.decimal), year, 4, months)}")
+}
+```
+```text
+["2024-04", "2024-07", "2024-1"]
+```
 
 ## Speed
 These are from bench/main.stet, on one core, with keys of 24 bytes.
