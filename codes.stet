@@ -64,6 +64,8 @@ internal proof fn order_at(a: [u8], b: [u8], index: Int) {
   if a.size == 0 or b.size == 0 { return }
 
   first_char(a)
+
+  // Either the first characters settle the order, or they're the same bytes and can be dropped.
   first_chars_in_order(a, b)
   if index > 0 {
     width = utf8_width(a[0])

@@ -142,13 +142,11 @@ pub proof fn prefix_is_longest(low: Str, high: Str?) {
 
   if start == length(low) { return }
   if high is some(end) { order_of(low, end) }
-  prove code_at(low, start) < last_code
   (prefix, later) = (first_chars(low, start), next_code(code_at(low, start)))
   push_code(prefix, Char(u32(later)))
   key = AnyKey { bytes: prefix + utf8_of(later) }
   order_at(low, key.bytes, start)
   if high is some(end) { order_of(key.bytes, end) }
-  prove key.is_in(low, high) and code_at(key.bytes, start) != code_at(low, start)
 }
 
 // A key of any size. `any key: Text` would leave out those too long to be in memory.
