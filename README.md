@@ -98,18 +98,19 @@ one that any of its handovers was given counts as that furthest key. A key befor
 counts as the low bound. If the key is at or past the high bound, or what's left can't be split, you
 get none. The range and the progress then stay as they were, but the key is still remembered.
 
-Progress is then measured against the kept range, with the same samples. Where that would read lower
-than the scan had come to, as it can when only one sample is kept, it waits at its last reading.
+Once a piece is given away, progress is measured against the kept range, with the same samples.
+Where that would read lower than the scan had come to, as it can when only one sample is kept, it
+waits at its last reading.
 
 ## What to expect
 - **Without samples, pieces are equally wide.** Each boundary may move by a twentieth of a piece to
   be shorter, or to the nearest key if the alphabet's positions run out.
 - **With plain samples, pieces hold equal numbers of them,** to within one. Take them at random, and
   take plenty: a hundred for each piece typically evens the real work to about 10%.
-- **With weights, the heaviest piece is as light as it can be.** Within that, boundaries aim at equal
-  shares of the weight, where a very heavy sample counts as just one share, so that the other pieces
-  share the rest. With more pieces than samples, each sample gets a part of the range, and each
-  further piece goes to the part with the most weight per piece.
+- **With weights, the heaviest piece is as light as it can be.** Within that, boundaries aim at
+  equal shares of the weight, and a very heavy sample counts as just one share. So the other pieces
+  share the rest, though those next to it can be uneven. With more pieces than samples, each sample
+  gets a part of the range, and each further piece goes to the part with the most weight per piece.
 - **With samples, progress follows them.** At a sample it reads the weight of the earlier ones and
   half of its own, over the total, though the low bound always reads 0. From one to the next it
   moves as it would in a range with those two as its bounds.
