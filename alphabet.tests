@@ -37,6 +37,11 @@ test "an alphabet that can't spell fractions is refused" {
   expect Alphabet.by_position(["ab", ""]) fails :empty_position(1)
 }
 
+test "an alphabet is refused for its first fault, and its positions come before its rest" {
+  expect Alphabet.by_position(["ab"], rest: "aa") fails :too_few_to_repeat
+  expect Alphabet.by_position(["ab", "", ""], rest: "a") fails :empty_position(1)
+}
+
 test "a refusal says what's wrong" {
   expect "{AlphabetError.empty_position(1)}" == "position 1 of the alphabet has no characters"
   expect "{AlphabetError.too_few_to_repeat}".contains("two different characters")

@@ -54,6 +54,13 @@ test "nothing is handed over if what's left can't be split" {
   expect gauge.range == Range("2", "6") and gauge.progress("5") == 0.75
 }
 
+test "a handover cuts at a key that ends in zero if no other kind is left" {
+  var gauge = Gauge(Alphabet.by_position(List.filled(3, keyrange.decimal)), Range("1", "101"))
+  expect gauge.hand_over("1") == Range("10", "101")
+  expect gauge.hand_over("1") is none
+  expect gauge.range == Range("1", "10")
+}
+
 test "a handover keeps a folder's name" {
   var gauge = Gauge(Alphabet(keyrange.hex), Range("objects/", "objects0"))
   expect gauge.hand_over("objects/8") == Range("objects/c", "objects0")
@@ -82,6 +89,23 @@ test "a late report counts as the furthest key that a handover was given" {
   expect gauge.hand_over("2") == Range("7", "8")
   expect gauge.range == Range("", "7")
   expect_readings(gauge, ["6"], [6.0 / 7.0])
+}
+
+test "progress waits at the furthest key, and not at a late report's" {
+  samples = [Sample("1", 9), Sample("9", 1)]
+  var gauge = Gauge.weighted(Alphabet(keyrange.decimal), Range.all(), samples)
+  expect gauge.hand_over("1") == Range("5", none)
+  expect gauge.hand_over("0") == Range("3", "5")
+  expect_readings(gauge, ["1", "15"], [0.45, 0.5])
+}
+
+test "a copy of a gauge has its furthest key, and then goes its own way" {
+  var original = Gauge(Alphabet(keyrange.decimal), Range.all())
+  _ = original.hand_over("2")
+  var copied = copy original
+  expect original.hand_over("4") == Range("5", "6")
+  expect copied.range == Range("", "6")
+  expect copied.hand_over("1") == Range("4", "6")
 }
 
 test "reading progress tells the scan nothing" {

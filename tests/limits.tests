@@ -51,3 +51,31 @@ test "a sample for each month shares the dates evenly" {
   expect boundaries(decimal, year, 4, months) == ["2024-04", "2024-07", "2024-1"]
   expect split(decimal, year, 4, months).map(piece => dates_in(piece)) == [91, 91, 92, 92]
 }
+
+test "a range outside the alphabet is one piece, with no progress and nothing to hand over" {
+  (lowercase, users) = (Alphabet(keyrange.lowercase), Range("user1000", "user9000"))
+  expect split(lowercase, users, 4) == [users]
+
+  var gauge = Gauge(lowercase, users)
+  expect gauge.progress("user5000") == 0.0
+  expect gauge.hand_over("user2000") is none
+}
+
+test "samples let a range outside the alphabet be split and handed over" {
+  (lowercase, users) = (Alphabet(keyrange.lowercase), Range("user1000", "user9000"))
+  samples = ["user3000", "user7000"]
+  expect split(lowercase, users, 4, samples)
+    == [Range("user1000", "user7"), Range("user7", "user9000")]
+
+  var gauge = Gauge(lowercase, users, samples)
+  expect gauge.hand_over("user2000") == Range("user7", "user9000")
+}
+
+fn hex_positions(count: Size) -> Alphabet { Alphabet.by_position(List.filled(count, keyrange.hex)) }
+
+test "a folder's name uses up an alphabet's positions" {
+  objects = Range("objects/", "objects0")
+  expect split(hex_positions(8), objects, 4) == [objects]
+  expect boundaries(hex_positions(9), objects, 4) == ["objects/4", "objects/8", "objects/c"]
+  expect split(hex_positions(9), objects, 100).size == 17
+}

@@ -45,6 +45,11 @@ test "a sample under the mean can be over the level, which needn't be whole" {
   expect in_decimal(4, light + [("1", 100), ("2", 10)]) == ["2", "3", "6"]
 }
 
+test "the level is found after repeats are added and samples outside the range are dropped" {
+  others = [("0", 1000), ("3", 1), ("5", 1), ("7", 1), ("9", 1)]
+  expect in_decimal(3, List.filled(5, ("1", 4)) + others, low: "1") == ["2", "6"]
+}
+
 test "a further piece goes to the part with the most weight per piece, the earlier on a tie" {
   expect in_decimal(6, [("2", 5), ("8", 1)]) == ["1", "2", "3", "4", "5"]
   expect in_decimal(4, [("2", 2), ("8", 1)]) == ["16", "33", "5"]
@@ -70,6 +75,14 @@ test "a weight below 1 is refused, even outside the range or for one piece" {
 test "the weights may total 10^18, and no more" {
   expect in_decimal(2, [("1", 10.pow(18)), ("3", 1)]) fails keyrange.WeightError.total_too_large
   expect in_decimal(2, [("1", 10.pow(18) - 1), ("3", 1)]) == ["2"]
+}
+
+test "a list with both faults is refused for its first weight below 1, by every call" {
+  (decimal, range) = (Alphabet(keyrange.decimal), Range.all())
+  samples = [Sample("1", 10.pow(18)), Sample("2", 1), Sample("3", 0), Sample("4", -1)]
+  expect weighted_split(decimal, range, 2, samples) fails :below_one(2)
+  expect weighted_boundaries(decimal, range, 2, samples) fails :below_one(2)
+  expect keyrange.Gauge.weighted(decimal, range, samples) fails :below_one(2)
 }
 
 test "directories of sizes 9 to 1, sampled equally, are shared evenly" {
