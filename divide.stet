@@ -14,7 +14,7 @@ import ./prefix {
   exists_between, has_every_key, part_keeps_prefix, prefix_is_shared, prefix_length, shared_prefix,
 }
 import ./queue { Queue, Turn }
-import ./range { Range, bounds_of_part, is_before, is_under }
+import ./range { Range, bounds_of_part, divides, is_before, is_under }
 import ./ruler { Ruler, mark_is_inside, marks_keep_order, max_resolution }
 import ./tally { Sample, Tally, is_lightest, keeps_within, weighs_piece, weight_between }
 

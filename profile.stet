@@ -6,7 +6,7 @@ part proofs/profile
 
 import ./alphabet { Alphabet }
 import ./fraction { value_is_in_range, value_never_falls }
-import ./range { Range, bounds_of_part, is_under }
+import ./range { Range, are_increasing, bounds_of_part, is_under }
 import ./ruler { Ruler, max_resolution }
 import ./tally { Tally, are_sums }
 
@@ -22,9 +22,7 @@ internal type Profile {
   rulers: List<Ruler>,
   readings: List<Int>,
 }
-  claim every j in 0..@keys.size {
-    every i in 0..j { @keys[i] < @keys[j] }
-  }
+  claim are_increasing(@keys)
   claim @sums.size == @keys.size + 1 and are_sums(@sums)
 
 internal fn Profile.new(alphabet: Alphabet, range: Range, samples: Tally) -> Profile {

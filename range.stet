@@ -46,13 +46,20 @@ internal fn is_before(key: Str, high: Str?) -> Bool {
 // The same for proofs, whose keys can be of any size.
 pub spec fn is_under(key: Str, high: Str?) -> Bool { not (high is some(end) and end <= key) }
 
-// Whether the keys are strictly increasing, and strictly between the range's bounds.
-pub spec fn Range.is_divided_by(self, keys: [Text]) -> Bool {
-  keys.size == 0
-    or (@low < keys[0]
-      and (every index in 1..keys.size { keys[index - 1] < keys[index] })
-      and (if @high is some(high) { keys[keys.size - 1] < high }))
+// Whether each key comes after all of those before it.
+pub spec fn are_increasing<K: Ordered + Exact>(keys: [K]) -> Bool {
+  every j in 0..keys.size {
+    every i in 0..j { keys[i] < keys[j] }
+  }
 }
+
+// Whether the keys are strictly increasing, and strictly between the bounds. It takes loose bounds
+// because the code that divides a part of a range borrows them, where a Range would copy them.
+pub spec fn divides(low: Str, high: Str?, keys: [Text]) -> Bool {
+  (every key in keys { low < key and is_under(key, high) }) and are_increasing(keys)
+}
+
+pub spec fn Range.is_divided_by(self, keys: [Text]) -> Bool { divides(@low, @high, keys) }
 
 // The bounds of one of the pieces that some boundaries make.
 pub spec fn Range.piece_low(self, boundaries: [Text], index: Int) -> Text {

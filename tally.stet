@@ -2,7 +2,7 @@
 
 part proofs/tally
 
-import ./range { Range, is_before, is_under }
+import ./range { Range, are_increasing, is_before, is_under }
 
 // The most that a list of samples may weigh.
 internal const max_total = 1_000_000_000_000_000_000
@@ -64,9 +64,7 @@ pub spec fn is_lightest(samples: [Sample], range: Range, pieces: Int, boundaries
 // The different keys of a range's samples, in order. Gap n comes after the first n keys, and
 // `sums[n]` is the weight before it. So the first sum is 0, and the last is the total.
 internal type Tally { internal readonly keys: List<Str>, internal readonly sums: List<Int> }
-  claim every j in 0..@keys.size {
-    every i in 0..j { @keys[i] < @keys[j] }
-  }
+  claim are_increasing(@keys)
   claim @sums.size == @keys.size + 1 and are_sums(@sums)
 
 // Whether these are the running totals of some weights that are allowed.
@@ -86,10 +84,7 @@ internal fn Tally.plain(range: Range, samples: [Str]) -> Tally {
   var keys = samples.filter(key => range.has(key))
   keys.sort_by(key => key)
   keys.dedup()
-  prove every j in 0..keys.size {
-    every i in 0..j { keys[i] < keys[j] }
-  }
-
+  prove are_increasing(keys)
   sums = List.filled_by(keys.size + 1, gap => gap)
   Tally { keys, sums }
 }
@@ -166,10 +161,7 @@ fn check_weights(samples: [Sample]) fails WeightError {
 // The samples that are in a range, out of the keys and sums that were kept from another tally.
 internal fn Tally.within(range: Range, keys: [Text], sums: [Int]) -> Tally {
   proved require sums.size == keys.size + 1, are_sums(sums)
-  proved require every j in 0..keys.size {
-    every i in 0..j { keys[i] < keys[j] }
-  }
-
+  proved require are_increasing(keys)
   claim result.is_inside(range)
 
   first = keys.partition_point(key => key < range.low)

@@ -2,13 +2,6 @@
 
 part of divide
 
-// Whether the keys are strictly increasing, and strictly between the bounds.
-internal spec fn divides(low: Str, high: Str?, keys: [Text]) -> Bool {
-  (every key in keys { low < key and is_under(key, high) }) and every j in 0..keys.size {
-    every i in 0..j { keys[i] < keys[j] }
-  }
-}
-
 // Where the piece after the last boundary starts.
 spec fn last_of(low: Str, keys: [Text]) -> Str {
   if keys.size == 0 { low } else { keys[keys.size - 1] }
