@@ -8,6 +8,7 @@ must not panic
 
 import ./alphabet as alphabets
 import ./divide
+import ./even
 import ./fraction { is_in_place }
 import ./gauge as gauges
 import ./midpoint
@@ -18,7 +19,7 @@ import ./tally { Tally, are_allowed, is_lightest }
 pub type Alphabet = alphabets.Alphabet
 pub type AlphabetError = alphabets.AlphabetError
 pub type Gauge = gauges.Gauge
-pub type PieceCount = divide.PieceCount
+pub type PieceCount = even.PieceCount
 pub type Range = ranges.Range
 pub type ReversedBounds = ranges.ReversedBounds
 pub type Sample = tally.Sample

@@ -4,7 +4,7 @@ import ./alphabet { Alphabet, spells }
 import ./codes {
   agree, char_at_offset, code_at, first_chars, fork, length, order_at, order_of, push_code,
 }
-import ./range { is_under }
+import ./range { is_under, last_of }
 
 const last_code = 0x10_ffff
 
@@ -47,6 +47,13 @@ pub spec fn exists_between(alphabet: Alphabet, low: Str, high: Str?, key: Str) -
 pub spec fn has_every_key(alphabet: Alphabet, low: Str, high: Str?, keys: [Text]) -> Bool {
   every key: Text {
     if exists_between(alphabet, low, high, key) { keys.has(key) }
+  }
+}
+
+// Whether a list has skipped no key on the way to its last one.
+internal spec fn has_keys_so_far(alphabet: Alphabet, low: Str, high: Str?, keys: [Text]) -> Bool {
+  every key: Text {
+    if exists_between(alphabet, low, high, key) and key <= last_of(low, keys) { keys.has(key) }
   }
 }
 

@@ -70,6 +70,11 @@ pub spec fn Range.piece_high(self, boundaries: [Text], index: Int) -> Text? {
   if 0 <= index < boundaries.size { boundaries[index] } else { @high }
 }
 
+// Where the piece after the last boundary starts.
+internal spec fn last_of(low: Str, keys: [Text]) -> Str {
+  if keys.size == 0 { low } else { keys[keys.size - 1] }
+}
+
 // Whether a key is in exactly one piece if it's in the range, and otherwise in none.
 pub spec fn Range.is_covered_at(self, key: Str, pieces: [Range]) -> Bool {
   pieces.count(piece => piece.has(key)) == if @has(key) { 1 } else { 0 }
