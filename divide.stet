@@ -1,6 +1,7 @@
-// Chooses the boundaries that divide a range into pieces.
+// Chooses a range's boundaries by cutting between its samples. It leaves a range with too few
+// samples to even.stet, and any pieces beyond one for each sample to parts.stet.
 
-part proofs/divide, proofs/lightest
+part proofs/lightest
 
 import ./alphabet { Alphabet }
 import ./balance { are_lightest_cuts, can_cut, lightest_cuts, limit_is_at_least }
@@ -8,13 +9,10 @@ import ./codes { char_at_offset, cut_between_chars, fork, length, order_at, orde
 import ./even { PieceCount, evenly }
 import ./fraction { is_in_place }
 import ./midpoint { key_between }
-import ./prefix { exists_between, has_every_key, has_keys_so_far, part_keeps_prefix, shared_prefix }
-import ./queue { Queue, Turn }
-import ./range { Range, bounds_of_part, divides, is_under, last_of }
+import ./parts { divide_further }
+import ./prefix { exists_between, has_every_key, shared_prefix }
+import ./range { Range, last_of }
 import ./tally { Sample, Tally, is_lightest, keeps_within, weighs_piece, weight_between }
-
-// A part that has been divided this often starts to look ahead. Equal weights seldom get that far.
-const exact_divisions = 3
 
 // Returns the boundaries of pieces that share the weight of the range's samples. If there are more
 // pieces than samples, each sample's part of the range is divided evenly in turn.
@@ -25,7 +23,7 @@ internal fn by_samples(
   samples: Tally,
 ) -> List<Text> {
   proved require samples.is_inside(range)
-  claim result.size < pieces and divides(range.low, range.high, result)
+  claim result.size < pieces and range.is_divided_by(result)
   claim if result.size < pieces - 1 { has_every_key(alphabet, range.low, range.high, result) }
   claim is_balanced(samples, range, pieces, result)
   claim if samples.keys.is_empty() {
@@ -49,7 +47,7 @@ internal fn by_samples(
   cuts = lightest_cuts(samples.sums, groups)
   var boundaries = List<Text>()
   for group in 1..groups {
-    invariant boundaries.size == group - 1 and divides(range.low, range.high, boundaries)
+    invariant boundaries.size == group - 1 and range.is_divided_by(boundaries)
     invariant are_at_cuts(samples, cuts, boundaries)
     invariant cuts[group - 1] < keys.size
       and last_of(range.low, boundaries) <= keys[cuts[group - 1]]
@@ -63,8 +61,7 @@ internal fn by_samples(
 
   if groups == pieces { return boundaries }
 
-  parts = divide_parts(alphabet, range, samples, boundaries, pieces - groups)
-  joined = join_parts(alphabet, range, boundaries, parts)
+  joined = divide_further(alphabet, range, samples, boundaries, pieces - groups)
   proof lone_samples_are_balanced(samples, range, pieces, cuts, boundaries, joined)
   joined
 }
@@ -90,177 +87,20 @@ fn separator(alphabet: Alphabet, before: Str, after: Str) -> Text {
   shortest
 }
 
-// One sample's part of a range, and its share of the extra boundaries. It holds more boundaries
-// than that if it has looked ahead. It's full once it has been offered one that it has no key for.
-type Part { share: Int = 0, boundaries: List<Text> = [], divisions: Int = 0, is_full: Bool = false }
-
-// Raises the share to `wanted`, or as near as the part's keys allow. It will never be asked for
-// more than `most`.
-fn Part.grow(edit self, alphabet: Alphabet, low: Str, high: Str?, wanted: Int, most: Int) {
-  proved require (if high is some(end) { low <= end }), @fits(alphabet, low, high)
-  proved require @share < wanted <= most < Int.max_value()
-  claim @fits(alphabet, low, high)
-  claim old @share <= @share <= wanted and @is_full == (@share < wanted)
-
-  if wanted > @boundaries.size {
-    // A heavy part can get its share one boundary at a time, and dividing it for each would take
-    // quadratic time. So one that keeps coming back finds out whether it has twice the keys.
-    var ahead = 0
-    if @divisions < exact_divisions { @divisions += 1 } else { ahead = min(wanted, most - wanted) }
-    boundaries = evenly(alphabet, low, high, 1 + wanted + ahead)
-    proof if boundaries.size < wanted { subset_is_no_longer(low, high, @boundaries, boundaries) }
-    @boundaries = boundaries
+// The later of two keys is still later when it's cut off after the character where they fork.
+proof fn cut_after_fork(before: Str, after: Str, shared: Int) {
+  require before < after,
+    after.is_boundary(shared),
+    length(after.bytes[..shared]) == fork(before, after)
+  claim shared < after.size and utf8_whole(after, shared)
+  claim {
+    end = shared + utf8_width(after[shared])
+    after.is_boundary(end) and before < after.bytes[..end] <= after
   }
 
-  @share = min(wanted, @boundaries.size)
-  @is_full = @share < wanted
-}
-
-// Shares `extra` boundaries between the samples' parts, which the separators make, and divides each
-// part evenly. Each goes to the part with the most weight per piece so far, of those with a key
-// left.
-fn divide_parts(
-  alphabet: Alphabet,
-  range: Range,
-  samples: Tally,
-  separators: [Text],
-  extra: Int,
-) -> List<Part> {
-  proved require samples.keys.size == separators.size + 1,
-    divides(range.low, range.high, separators)
-  proved require 0 <= extra <= Int.max_value() - samples.keys.size
-  claim are_parts(alphabet, range, separators, result)
-  claim boundary_count(result) <= extra
-  claim if boundary_count(result) < extra { result.all(part => part.is_full) }
-
-  var parts = share_out(alphabet, range, samples, separators, extra)
-  for index in 0..parts.size {
-    invariant are_parts(alphabet, range, separators, parts) and share_count(parts) <= extra
-    invariant every at in 0..index { parts[at].boundaries.size == parts[at].share }
-
-    if parts[index].boundaries.size == parts[index].share { continue }
-
-    // The part is divided afresh, since dropping some of its boundaries would make it uneven.
-    (low, high) = bounds_of_part(range.low, range.high, separators, index)
-    boundaries = evenly(alphabet, low, high, 1 + parts[index].share)
-    proof if boundaries.size < parts[index].share {
-      subset_is_no_longer(low, high, parts[index].boundaries, boundaries)
-    }
-
-    parts[index].boundaries = boundaries
-  }
-
-  parts
-}
-
-// Settles each part's share. Dividing a part is how it finds out whether that part has the keys.
-fn share_out(
-  alphabet: Alphabet,
-  range: Range,
-  samples: Tally,
-  separators: [Text],
-  extra: Int,
-) -> List<Part> {
-  proved require samples.keys.size == separators.size + 1,
-    divides(range.low, range.high, separators)
-  proved require 0 <= extra <= Int.max_value() - samples.keys.size
-  claim are_parts(alphabet, range, separators, result) and share_count(result) <= extra
-  claim if share_count(result) < extra { result.all(part => part.is_full) }
-
-  var parts = List.filled(samples.keys.size, Part {}), queue = Queue()
-  for index in 0..parts.size {
-    invariant weight_of(queue.turns()) == samples.sums[index] and queue.turns().size == index
-    invariant every turn in queue.turns() { 0 <= turn.index < index }
-    invariant every at in 0..parts.size { turns_of(queue.turns(), at) == Int(at < index) }
-
-    spec earlier = queue.turns()
-    turn = Turn { index, weight: samples.weight(index), pieces: 1 }
-    queue.push(turn)
-    proof one_more_turn(earlier, turn, queue.turns())
-  }
-
-  // The parts that aren't full have `open_extra` boundaries to share, and weigh `open_weight`.
-  var missing = extra, open_extra = extra, open_weight = samples.total()
-
-  // Each turn places a boundary or finds a full part, so it's proved that there are enough.
-  // Counting them lets `stet add` see that the loop ends.
-  for turns in 0..extra + parts.size {
-    spec waiting = queue.turns()
-
-    invariant are_parts(alphabet, range, separators, parts)
-    invariant are_waiting(parts, waiting) and open_weight == weight_of(waiting)
-    invariant 0 <= missing <= extra and share_count(parts) + missing == extra
-    invariant 0 <= open_extra <= extra and full_share_count(parts) + open_extra == extra
-    invariant missing + waiting.size <= extra + parts.size - turns
-
-    if missing == 0 { break }
-    turn = queue.pop() else break
-    spec others = queue.turns()
-    proof one_more_turn(others, turn, waiting)
-    prove not parts[turn.index].is_full
-    (low, high) = bounds_of_part(range.low, range.high, separators, turn.index)
-    had = parts[turn.index].share
-
-    // One at a time, a part is sure to be offered its proportion, rounded down. So it can take all
-    // of that now, and no part ends up with a different share.
-    due = Int(i128(open_extra) * turn.weight / open_weight)
-    parts[turn.index].grow(alphabet, low, high, due.clamp(had + 1, had + missing), had + missing)
-
-    share = parts[turn.index].share
-    missing -= share - had
-    if parts[turn.index].is_full {
-      prove full_share_count(parts) <= share_count(parts)
-      open_extra -= share
-      open_weight -= turn.weight
-    } else {
-      next = Turn { ..turn, pieces: 1 + share }
-      queue.push(next)
-      proof one_more_turn(others, next, queue.turns())
-    }
-  }
-
-  parts
-}
-
-// Lists the parts' boundaries in order, with the separators between them.
-fn join_parts(
-  alphabet: Alphabet,
-  range: Range,
-  separators: [Text],
-  take parts: List<Part>,
-) -> List<Text> {
-  proved require divides(range.low, range.high, separators),
-    are_parts(alphabet, range, separators, parts)
-  spec are_full = (old parts).all(part => part.is_full)
-  claim result.size == separators.size + boundary_count(old parts)
-    and divides(range.low, range.high, result)
-  claim every key in separators { result.has(key) }
-  claim if are_full { has_every_key(alphabet, range.low, range.high, result) }
-
-  var boundaries = List<Text>()
-  for index, part in take parts {
-    invariant boundaries.size == min(index, separators.size) + boundary_count((old parts)[..index])
-    invariant divides(range.low, range.high, boundaries)
-    invariant every at in 0..min(index, separators.size) { boundaries.has(separators[at]) }
-    invariant if are_full { has_keys_so_far(alphabet, range.low, range.high, boundaries) }
-    invariant if index <= separators.size {
-      last_of(range.low, boundaries) == last_of(range.low, separators[..index])
-    } else if are_full {
-      has_every_key(alphabet, range.low, range.high, boundaries)
-    }
-
-    spec high = bounds_of_part(range.low, range.high, separators, index).1
-    added = take part.boundaries
-    proof {
-      append_part(range.low, range.high, boundaries, high, added)
-      if are_full {
-        append_whole_part(alphabet, range.low, range.high, boundaries, high, added)
-      }
-    }
-
-    boundaries.append(added)
-    if index < separators.size { boundaries.push(separators[index]) }
-  }
-
-  boundaries
+  order_of(before, after)
+  char_at_offset(after, shared)
+  end = shared + utf8_width(after[shared])
+  cut_between_chars(after, end)
+  order_at(before, after.bytes[..end], fork(before, after))
 }

@@ -52,8 +52,7 @@ proof fn lone_samples_are_balanced(
   require separators.size + 1 == tally.keys.size,
     are_lightest_cuts(tally.sums, tally.keys.size, cuts),
     are_at_cuts(tally, cuts, separators)
-  require divides(range.low, range.high, boundaries),
-    every key in separators { boundaries.has(key) }
+  require range.is_divided_by(boundaries), every key in separators { boundaries.has(key) }
   claim is_balanced(tally, range, pieces, boundaries)
 
   prove every index in 0..boundaries.size + 1 {
@@ -94,7 +93,7 @@ internal proof fn balanced_is_lightest(
   boundaries: [Text],
 ) {
   require tally.is_inside(range), tally.weighs(range, samples)
-  require divides(range.low, range.high, boundaries), is_balanced(tally, range, pieces, boundaries)
+  require range.is_divided_by(boundaries), is_balanced(tally, range, pieces, boundaries)
   claim is_lightest(samples, range, pieces, boundaries)
 
   pieces_are_weighed(tally, range, samples, boundaries)
@@ -112,7 +111,7 @@ internal proof fn balanced_is_lightest(
 }
 
 proof fn pieces_are_weighed(tally: Tally, range: Range, samples: [Sample], boundaries: [Text]) {
-  require tally.weighs(range, samples), divides(range.low, range.high, boundaries)
+  require tally.weighs(range, samples), range.is_divided_by(boundaries)
   claim every index in 0..boundaries.size + 1 {
     weight_between(samples, range.piece_low(boundaries, index), range.piece_high(boundaries, index))
       == piece_weight(tally, range, boundaries, index)

@@ -1,13 +1,7 @@
-// Lemmas about building a list of boundaries from left to right.
+// Why sharing out boundaries loses none while some part has a key left, and why the parts'
+// boundaries divide the whole range once they're joined.
 
-part of divide
-
-// Whether none of a range's keys are strictly between `from` and `to`.
-spec fn has_no_key(alphabet: Alphabet, low: Str, high: Str?, from: Str, to: Str?) -> Bool {
-  every key: Text {
-    not (exists_between(alphabet, low, high, key) and from < key and is_under(key, to))
-  }
-}
+part of parts
 
 // Whether a part is divided at keys that exist, with enough for its share, and at all of them if
 // it's full.
@@ -83,6 +77,13 @@ proof fn append_part(low: Str, high: Str?, keys: [Text], to: Str?, added: [Text]
   claim last_of(low, keys + added) == last_of(last_of(low, keys), added)
 }
 
+// Whether none of a range's keys are strictly between `from` and `to`.
+spec fn has_no_key(alphabet: Alphabet, low: Str, high: Str?, from: Str, to: Str?) -> Bool {
+  every key: Text {
+    not (exists_between(alphabet, low, high, key) and from < key and is_under(key, to))
+  }
+}
+
 // A part that has run out of keys has used all that the range has there.
 proof fn append_whole_part(
   alphabet: Alphabet,
@@ -110,22 +111,4 @@ proof fn append_whole_part(
   }
 
   prove every key in added { key <= last_of(from, added) }
-}
-
-// The later of two keys is still later when it's cut off after the character where they fork.
-proof fn cut_after_fork(before: Str, after: Str, shared: Int) {
-  require before < after,
-    after.is_boundary(shared),
-    length(after.bytes[..shared]) == fork(before, after)
-  claim shared < after.size and utf8_whole(after, shared)
-  claim {
-    end = shared + utf8_width(after[shared])
-    after.is_boundary(end) and before < after.bytes[..end] <= after
-  }
-
-  order_of(before, after)
-  char_at_offset(after, shared)
-  end = shared + utf8_width(after[shared])
-  cut_between_chars(after, end)
-  order_at(before, after.bytes[..end], fork(before, after))
 }
