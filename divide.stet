@@ -12,7 +12,9 @@ import ./midpoint { key_between }
 import ./parts { divide_further }
 import ./prefix { exists_between, has_every_key, shared_prefix }
 import ./range { Range, last_of }
-import ./tally { Sample, Tally, is_lightest, keeps_within, weighs_piece, weight_between }
+import ./tally {
+  Sample, Tally, gap_of, is_inside, is_lightest, keeps_within, weighs, weighs_piece, weight_between,
+}
 
 // Returns the boundaries of pieces that share the weight of the range's samples. If there are more
 // pieces than samples, each sample's part of the range is divided evenly in turn.
@@ -22,7 +24,7 @@ internal fn by_samples(
   pieces: PieceCount,
   samples: Tally,
 ) -> List<Text> {
-  proved require samples.is_inside(range)
+  proved require is_inside(samples, range)
   claim result.size < pieces and range.is_divided_by(result)
   claim if result.size < pieces - 1 { has_every_key(alphabet, range.low, range.high, result) }
   claim is_balanced(samples, range, pieces, result)

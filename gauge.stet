@@ -9,7 +9,7 @@ import ./prefix { exists_between, prefix_length }
 import ./profile { Profile, full_reading, reading_never_falls }
 import ./range { Range, is_before }
 import ./ruler { Ruler, max_resolution }
-import ./tally { Sample, Tally, WeightError, are_allowed }
+import ./tally { Sample, Tally, WeightError, are_allowed, is_inside }
 
 // The bounds are subtracted once, here, so that each estimate only has to read its key. With
 // two or more samples in the range, there's a profile to read it against instead.
@@ -49,7 +49,7 @@ pub fn Gauge.new(take alphabet: Alphabet, take range: Range, samples: [Str] = []
     or radix_at(alphabet, result.depth()) == 0
     or is_flat_from(alphabet, range.low, range.high, result.depth())
 
-  inside = Tally.plain(range, samples)
+  inside = tally.plain(range, samples)
   Gauge.following(alphabet, range, inside)
 }
 
@@ -68,12 +68,12 @@ pub fn Gauge.weighted(take alphabet: Alphabet, take range: Range, samples: [Samp
 
   claim if succeeds { result.furthest == "" }
 
-  inside = Tally.weighted(range, samples)
+  inside = tally.weighted(range, samples)
   Gauge.following(alphabet, range, inside)
 }
 
 fn Gauge.following(take alphabet: Alphabet, take range: Range, samples: Tally) -> Gauge {
-  proved require samples.is_inside(range)
+  proved require is_inside(samples, range)
 
   ruler = Ruler(alphabet, range.low, range.high, max_resolution)
   profile: Profile? = if samples.keys.size < 2 { none } else { Profile(alphabet, range, samples) }
@@ -216,7 +216,7 @@ pub fn Gauge.hand_over(edit self, reached: Str) -> Range? {
 
 // A lone sample isn't kept, since it changes neither a cut nor an estimate.
 fn Gauge.samples_in(self, range: Range) -> Tally {
-  if @profile is some(profile) { profile.samples_in(range) } else { Tally.plain(range, []) }
+  if @profile is some(profile) { profile.samples_in(range) } else { tally.plain(range, []) }
 }
 
 // This holds for any two keys, whether or not they're in the range or the alphabet.

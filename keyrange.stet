@@ -91,7 +91,7 @@ pub fn boundaries(
     }
   }
 
-  divide.by_samples(alphabet, range, pieces, Tally.plain(range, samples))
+  divide.by_samples(alphabet, range, pieces, tally.plain(range, samples))
 }
 
 // Like `split`, for samples that each stand for their own amount of work. With at least as many
@@ -153,7 +153,7 @@ pub fn weighted_boundaries(
 
   claim if succeeds { is_lightest(samples, range, pieces, result) }
 
-  inside = Tally.weighted(range, samples)
+  inside = tally.weighted(range, samples)
   keys = divide.by_samples(alphabet, range, pieces, inside)
   proof divide.balanced_is_lightest(inside, range, samples, pieces, keys)
   keys

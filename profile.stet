@@ -6,52 +6,46 @@ part proofs/profile
 
 import ./alphabet { Alphabet }
 import ./fraction { value_is_in_range, value_never_falls }
-import ./range { Range, are_increasing, bounds_of_part, is_under }
+import ./range { Range, bounds_of_part, is_under }
 import ./ruler { Ruler, max_resolution }
-import ./tally { Tally, are_sums }
+import ./tally { Tally, is_inside }
 
 // The reading at the high bound.
 internal const full_reading = 1 << 61
 
 // The samples' keys cut a range into stretches. Each has its own ruler, so it's measured finely
 // however long a start its ends share. Stretch n goes from reading n to the next.
-// The tally's sums are kept so that a handover can weigh part of the range.
-internal type Profile {
-  keys: List<Text>,
-  sums: List<Int>,
-  rulers: List<Ruler>,
-  readings: List<Int>,
-}
-  claim are_increasing(@keys)
-  claim @sums.size == @keys.size + 1 and are_sums(@sums)
+// The samples keep their weights so that a handover can weigh part of the range.
+internal type Profile { samples: Tally<Text>, rulers: List<Ruler>, readings: List<Int> }
 
 internal fn Profile.new(alphabet: Alphabet, range: Range, samples: Tally) -> Profile {
-  proved require samples.is_inside(range)
+  proved require is_inside(samples, range)
   claim result.fits(alphabet, range)
 
-  var keys = List<Text>(), readings: List<Int> = [0]
+  var readings: List<Int> = [0]
   for index, key in samples.keys {
     invariant readings.size == index + 1 and are_readings(readings)
     invariant readings[index] <= if index == 0 { 0 } else { reading_at(samples, index - 1) }
 
-    keys.push(key)
     readings.push(if key == range.low { 0 } else { reading_at(samples, index) })
   }
 
   readings.push(full_reading)
+
+  kept = tally.owned(samples)
   var rulers = List<Ruler>()
-  for index in 0..keys.size + 1 {
-    (low, high) = bounds_of_part(range.low, range.high, keys, index)
+  for index in 0..kept.keys.size + 1 {
+    (low, high) = bounds_of_part(range.low, range.high, kept.keys, index)
     rulers.push(Ruler(alphabet, low, high, max_resolution))
   }
 
-  Profile { keys, sums: samples.sums, rulers, readings }
+  Profile { samples: kept, rulers, readings }
 }
 
 internal fn Profile.samples_in(self, range: Range) -> Tally {
-  claim result.is_inside(range)
+  claim is_inside(result, range)
 
-  Tally.within(range, @keys, @sums)
+  tally.within(@samples, range)
 }
 
 // The weight of the earlier samples and half of this one's, as a share of the total.
@@ -84,4 +78,6 @@ internal fn Profile.reading(self, alphabet: Alphabet, range: Range, key: Str) ->
   from + Int(i128(to - from) * mark / ruler.width)
 }
 
-fn Profile.stretch_of(self, key: Str) -> Int { @keys.partition_point(sample => sample <= key) }
+fn Profile.stretch_of(self, key: Str) -> Int {
+  @samples.keys.partition_point(sample => sample <= key)
+}

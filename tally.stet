@@ -63,7 +63,14 @@ pub spec fn is_lightest(samples: [Sample], range: Range, pieces: Int, boundaries
 
 // The different keys of a range's samples, in order. Gap n comes after the first n keys, and
 // `sums[n]` is the weight before it. So the first sum is 0, and the last is the total.
-internal type Tally { internal readonly keys: List<Str>, internal readonly sums: List<Int> }
+//
+// The keys are borrowed from the caller's samples, so that a split copies none. Only a gauge, which
+// outlives those samples, needs a `Tally<Text>`. A method has to suit every K, so whatever compares
+// a key with a bound is a plain function.
+internal type Tally<K: Ordered = Str> {
+  internal readonly keys: List<K>,
+  internal readonly sums: List<Int>,
+}
   claim are_increasing(@keys)
   claim @sums.size == @keys.size + 1 and are_sums(@sums)
 
@@ -78,8 +85,8 @@ internal spec fn are_sums(sums: [Int]) -> Bool {
 }
 
 // Each key weighs 1, however often it's repeated.
-internal fn Tally.plain(range: Range, samples: [Str]) -> Tally {
-  claim result.is_inside(range) and result.keys.size <= samples.size
+internal fn plain(range: Range, samples: [Str]) -> Tally {
+  claim is_inside(result, range) and result.keys.size <= samples.size
 
   var keys = samples.filter(key => range.has(key))
   keys.sort_by(key => key)
@@ -94,9 +101,9 @@ type Entry { key: Str, weight: Int }
 
 // A repeated key's weights are added. Samples outside the range are checked too, so that workers
 // who share a list all accept it or all refuse it.
-internal fn Tally.weighted(range: Range, samples: [Sample]) -> Tally fails WeightError {
+internal fn weighted(range: Range, samples: [Sample]) -> Tally fails WeightError {
   claim succeeds == are_allowed(samples)
-  claim if succeeds { result.is_inside(range) and result.weighs(range, samples) }
+  claim if succeeds { is_inside(result, range) and weighs(result, range, samples) }
 
   check_weights(samples)
 
@@ -158,17 +165,23 @@ fn check_weights(samples: [Sample]) fails WeightError {
   }
 }
 
-// The samples that are in a range, out of the keys and sums that were kept from another tally.
-internal fn Tally.within(range: Range, keys: [Text], sums: [Int]) -> Tally {
-  proved require sums.size == keys.size + 1, are_sums(sums)
-  proved require are_increasing(keys)
-  claim result.is_inside(range)
+// The same tally, with its own copies of the keys.
+internal fn owned(tally: Tally) -> Tally<Text> {
+  claim result.sums == tally.sums
+  claim every index, key in result.keys { key == tally.keys[index] }
 
-  first = keys.partition_point(key => key < range.low)
-  count = keys[first..].partition_point(key => is_before(key, range.high))
+  Tally { keys: tally.keys.map(key => copy key), sums: tally.sums }
+}
+
+// Those of a tally's samples that are in a range. They needn't be sorted again.
+internal fn within(tally: Tally<Text>, range: Range) -> Tally {
+  claim is_inside(result, range)
+
+  first = tally.keys.partition_point(key => key < range.low)
+  count = tally.keys[first..].partition_point(key => is_before(key, range.high))
   Tally {
-    keys: List.filled_by(count, index => keys[first + index][..]),
-    sums: List.filled_by(count + 1, gap => sums[first + gap] - sums[first]),
+    keys: List.filled_by(count, index => tally.keys[first + index][..]),
+    sums: List.filled_by(count + 1, gap => tally.sums[first + gap] - tally.sums[first]),
   }
 }
 
@@ -180,6 +193,6 @@ internal fn Tally.weight(self, index: Int) -> Int {
   @sums[index + 1] - @sums[index]
 }
 
-internal spec fn Tally.is_inside(self, range: Range) -> Bool {
-  every key in @keys { range.low <= key and is_under(key, range.high) }
+internal spec fn is_inside(tally: Tally, range: Range) -> Bool {
+  every key in tally.keys { range.low <= key and is_under(key, range.high) }
 }

@@ -4,8 +4,8 @@
 part of divide
 
 spec fn piece_weight(tally: Tally, range: Range, boundaries: [Text], index: Int) -> Int {
-  tally.sums[tally.gap_of(range.piece_high(boundaries, index))]
-    - tally.sums[tally.gap_of(range.piece_low(boundaries, index))]
+  tally.sums[gap_of(tally, range.piece_high(boundaries, index))]
+    - tally.sums[gap_of(tally, range.piece_low(boundaries, index))]
 }
 
 // Whether the pieces keep within every limit that some cuts between the samples do.
@@ -23,7 +23,7 @@ internal spec fn is_balanced(tally: Tally, range: Range, pieces: Int, boundaries
 // Whether each boundary is in the gap that was chosen for it.
 spec fn are_at_cuts(tally: Tally, cuts: [Int], boundaries: [Text]) -> Bool {
   boundaries.size < cuts.size
-    and every index, key in boundaries { tally.gap_of(key) == cuts[index + 1] }
+    and every index, key in boundaries { gap_of(tally, key) == cuts[index + 1] }
 }
 
 // With one piece or one sample, some piece has all of the weight.
@@ -56,10 +56,10 @@ proof fn lone_samples_are_balanced(
   claim is_balanced(tally, range, pieces, boundaries)
 
   prove every index in 0..boundaries.size + 1 {
-    tally.gap_of(range.piece_high(boundaries, index))
-      <= tally.gap_of(range.piece_low(boundaries, index)) + 1
+    gap_of(tally, range.piece_high(boundaries, index))
+      <= gap_of(tally, range.piece_low(boundaries, index)) + 1
   } by {
-    gap = tally.gap_of(range.piece_low(boundaries, index))
+    gap = gap_of(tally, range.piece_low(boundaries, index))
     if gap < separators.size {
       cuts_move_on(cuts, 0, gap + 1)
       cuts_move_on(cuts, gap + 1, tally.keys.size)
@@ -92,7 +92,7 @@ internal proof fn balanced_is_lightest(
   pieces: Int,
   boundaries: [Text],
 ) {
-  require tally.is_inside(range), tally.weighs(range, samples)
+  require is_inside(tally, range), weighs(tally, range, samples)
   require range.is_divided_by(boundaries), is_balanced(tally, range, pieces, boundaries)
   claim is_lightest(samples, range, pieces, boundaries)
 
@@ -111,7 +111,7 @@ internal proof fn balanced_is_lightest(
 }
 
 proof fn pieces_are_weighed(tally: Tally, range: Range, samples: [Sample], boundaries: [Text]) {
-  require tally.weighs(range, samples), range.is_divided_by(boundaries)
+  require weighs(tally, range, samples), range.is_divided_by(boundaries)
   claim every index in 0..boundaries.size + 1 {
     weight_between(samples, range.piece_low(boundaries, index), range.piece_high(boundaries, index))
       == piece_weight(tally, range, boundaries, index)
@@ -134,7 +134,7 @@ proof fn split_makes_cuts(
   other: [Text],
   limit: Int,
 ) {
-  require tally.is_inside(range), tally.weighs(range, samples)
+  require is_inside(tally, range), weighs(tally, range, samples)
   require other.size < pieces,
     range.is_divided_by(other),
     keeps_within(samples, range, other, limit)
@@ -152,14 +152,14 @@ proof fn first_pieces_make_cuts(
   limit: Int,
   last: Int,
 ) {
-  require tally.gap_of(range.low) == 0,
+  require gap_of(tally, range.low) == 0,
     range.is_divided_by(other),
     0 <= last <= other.size,
     last < pieces
   require every index in 0..other.size + 1 { piece_weight(tally, range, other, index) <= limit }
   decreases last
   claim limit >= 0
-    and can_cut(tally.sums, tally.gap_of(range.piece_high(other, last)), pieces, limit)
+    and can_cut(tally.sums, gap_of(tally, range.piece_high(other, last)), pieces, limit)
 
   if last > 0 {
     first_pieces_make_cuts(tally, range, pieces - 1, other, limit, last - 1)

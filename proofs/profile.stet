@@ -4,10 +4,10 @@ part of profile
 
 // Whether the profile was made for this alphabet and range, and its readings never fall.
 internal spec fn Profile.fits(self, alphabet: Alphabet, range: Range) -> Bool {
-  @rulers.size == @keys.size + 1
-    and @readings.size == @keys.size + 2
+  @rulers.size == @samples.keys.size + 1
+    and @readings.size == @samples.keys.size + 2
     and are_readings(@readings)
-    and every index, ruler in @rulers { measures(ruler, alphabet, range, @keys, index) }
+    and every index, ruler in @rulers { measures(ruler, alphabet, range, @samples.keys, index) }
 }
 
 spec fn are_readings(readings: [Int]) -> Bool {

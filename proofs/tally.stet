@@ -9,13 +9,13 @@ internal spec fn is_in_gap(keys: [Str], gap: Int, bound: Str?) -> Bool {
     and (gap == keys.size or not is_under(keys[gap], bound))
 }
 
-internal spec fn Tally.gap_of(self, bound: Str?) -> Int {
+internal spec fn gap_of(tally: Tally, bound: Str?) -> Int {
   opaque
 
-  claim is_in_gap(@keys, result, bound)
-  claim every index in 0..@keys.size { is_under(@keys[index], bound) == (index < result) }
+  claim is_in_gap(tally.keys, result, bound)
+  claim every index in 0..tally.keys.size { is_under(tally.keys[index], bound) == (index < result) }
 
-  @keys.find_where(key => not is_under(key, bound)) else @keys.size
+  tally.keys.find_where(key => not is_under(key, bound)) else tally.keys.size
 }
 
 // The weight of the range's samples that are before a bound.
@@ -36,10 +36,12 @@ spec fn entries_under(entries: [Entry], bound: Str?) -> Int {
 }
 
 // Whether each gap's sum is the weight before every bound in that gap.
-internal spec fn Tally.weighs(self, range: Range, samples: [Sample]) -> Bool {
+internal spec fn weighs(tally: Tally, range: Range, samples: [Sample]) -> Bool {
   every bound: Text? {
-    every gap in 0..@sums.size {
-      if is_in_gap(@keys, gap, bound) { @sums[gap] == weight_under(samples, range, bound) }
+    every gap in 0..tally.sums.size {
+      if is_in_gap(tally.keys, gap, bound) {
+        tally.sums[gap] == weight_under(samples, range, bound)
+      }
     }
   }
 }
@@ -66,11 +68,11 @@ internal proof fn weighs_piece(
   low: Text,
   high: Text?,
 ) {
-  require tally.weighs(range, samples), range.low <= low
+  require weighs(tally, range, samples), range.low <= low
   require high == range.high or high is some(end) and is_under(end, range.high)
   require if high is some(end) { low <= end }
   claim weight_between(samples, low, high)
-    == tally.sums[tally.gap_of(high)] - tally.sums[tally.gap_of(low)]
+    == tally.sums[gap_of(tally, high)] - tally.sums[gap_of(tally, low)]
 
-  prove tally.sums[tally.gap_of(low)] == weight_under(samples, range, low)
+  prove tally.sums[gap_of(tally, low)] == weight_under(samples, range, low)
 }
