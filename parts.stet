@@ -188,7 +188,7 @@ fn join_parts(
       has_every_key(alphabet, range.low, range.high, boundaries)
     }
 
-    spec high = bounds_of_part(range.low, range.high, separators, index).1
+    spec high = range.piece_high(separators, index)
     added = take part.boundaries
     proof {
       append_part(range.low, range.high, boundaries, high, added)

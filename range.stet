@@ -101,7 +101,8 @@ internal fn Range.cut_at(self, boundaries: [Text]) -> List<Range> {
   pieces
 }
 
-// The bounds of one of the parts that some boundaries divide a range into.
+// The bounds of one of the parts that some boundaries divide a range into. This is the code, which
+// borrows them, and `piece_low` and `piece_high` are the definitions that claims check it against.
 internal fn bounds_of_part(low: Str, high: Str?, boundaries: [Text], index: Int) -> (Str, Str?) {
   proved require 0 <= index <= boundaries.size
 

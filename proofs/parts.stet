@@ -16,8 +16,7 @@ spec fn Part.fits(self, alphabet: Alphabet, low: Str, high: Str?) -> Bool {
 
 spec fn are_parts(alphabet: Alphabet, range: Range, separators: [Text], parts: [Part]) -> Bool {
   parts.size == separators.size + 1 and every index, part in parts {
-    (low, high) = bounds_of_part(range.low, range.high, separators, index)
-    part.fits(alphabet, low, high)
+    part.fits(alphabet, range.piece_low(separators, index), range.piece_high(separators, index))
   }
 }
 

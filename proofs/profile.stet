@@ -16,14 +16,12 @@ spec fn are_readings(readings: [Int]) -> Bool {
   }
 }
 
+// Whether a ruler was made for one of the stretches that some keys cut a range into.
 spec fn measures(ruler: Ruler, alphabet: Alphabet, range: Range, keys: [Text], index: Int) -> Bool {
   opaque
-
-  require 0 <= index <= keys.size
-
   ruler.fits(alphabet)
-    and (if index == 0 { ruler.low == range.low } else { ruler.low == keys[index - 1] })
-    and (if index == keys.size { ruler.high == range.high } else { ruler.high == keys[index] })
+    and ruler.low == range.piece_low(keys, index)
+    and ruler.high == range.piece_high(keys, index)
 }
 
 spec fn part_way(from: Int, to: Int, mark: Int, width: Int) -> Int {
