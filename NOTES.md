@@ -67,11 +67,11 @@ None.
   be off by 10^-9.
 
 ### Handovers
-- The key reached is the furthest that any of the scan's handovers was given, even one that gave
+- The furthest key is the latest that any of the scan's handovers was given, even one that gave
   nothing. Reading progress tells the scan nothing, so across a handover rule 6 goes by that key.
-- What's left runs from the key reached, or the low bound if that's later, to the high bound. It's
+- What's left runs from the furthest key, or the low bound if that's later, to the high bound. It's
   cut where a split into two cuts it, with the scan's samples, and the later piece is handed over.
 - At or past the high bound, or if what's left can't be split, nothing is handed over, and the range
   and progress are unchanged.
 - Afterward, progress is that of a new gauge for the kept range, with the same samples. But from the
-  key reached on, it's never less than it was at that key just before.
+  furthest key on, it's never less than it was at that key just before.

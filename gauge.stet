@@ -11,28 +11,35 @@ import ./range { Range, is_before }
 import ./ruler { Ruler, max_resolution }
 import ./tally { Sample, Tally, WeightError, are_allowed, is_inside }
 
-// The bounds are subtracted once, here, so that each estimate only has to read its key. With
-// two or more samples in the range, there's a profile to read it against instead.
+// One scan of a range. A handover that gives a piece away narrows the range, and makes the scale
+// and the floor afresh. Every handover, even one that gives nothing, can advance the furthest key.
 pub type Gauge {
   alphabet: Alphabet,
   pub readonly range: Range,
-  ruler: Ruler,
-  profile: Profile?,
+  scale: Scale,
   floor: Floor?,
 
-  // The furthest key that any handover was given, even one that gave nothing.
+  // The furthest key that any handover was given. No key up to it may be handed over.
   furthest: Text,
 }
-  claim @ruler.low == @range.low and @ruler.high == @range.high and @ruler.fits(@alphabet)
-  claim if @profile is some(profile) { profile.fits(@alphabet, @range) }
+  claim @scale.fits(@alphabet, @range)
   claim if @floor is some(floor) {
-    0.0 <= floor.progress <= 1.0 and (@range.low < floor.reached or floor.progress == 0.0)
+    0.0 <= floor.progress <= 1.0 and (@range.low < floor.start or floor.progress == 0.0)
   }
+  claim if @floor is some(floor) { floor.start <= @furthest }
 
-// The key that the scan had reached when it last gave a piece away, and its progress there. The
-// kept range can read lower than that, as when it has only one sample, and progress must never
-// fall.
-type Floor { reached: Text, progress: F64 }
+// What keys are measured against. It depends on the range and its samples, and not on the scan.
+//
+// The bounds are subtracted once, in the ruler, so that each estimate only has to read its key.
+// With two or more samples in the range, there's a profile to read it against instead.
+type Scale { ruler: Ruler, profile: Profile? }
+
+// The least that progress reads from `start` on. A new scale can read lower than the scan had come
+// to, as when only one sample is kept, and progress must never fall.
+//
+// It starts at what was the furthest key when a piece was last given away. A handover that gives
+// nothing mustn't change progress, so it leaves the floor where it is while that key moves on.
+type Floor { start: Text, progress: F64 }
 
 // With samples, estimates follow them instead of the alphabet. They may come in any order. Repeats
 // count once, samples outside the range are ignored, and if fewer than two remain they change
@@ -50,7 +57,7 @@ pub fn Gauge.new(take alphabet: Alphabet, take range: Range, samples: [Str] = []
     or is_flat_from(alphabet, range.low, range.high, result.depth())
 
   inside = tally.plain(range, samples)
-  Gauge.following(alphabet, range, inside)
+  Gauge.starting(alphabet, range, inside)
 }
 
 // The same for weighted samples, which are added up or refused as in `weighted_split`.
@@ -69,21 +76,40 @@ pub fn Gauge.weighted(take alphabet: Alphabet, take range: Range, samples: [Samp
   claim if succeeds { result.furthest == "" }
 
   inside = tally.weighted(range, samples)
-  Gauge.following(alphabet, range, inside)
+  Gauge.starting(alphabet, range, inside)
 }
 
-fn Gauge.following(take alphabet: Alphabet, take range: Range, samples: Tally) -> Gauge {
+fn Gauge.starting(take alphabet: Alphabet, take range: Range, samples: Tally) -> Gauge {
+  proved require is_inside(samples, range)
+
+  scale = Scale(alphabet, range, samples)
+  Gauge { alphabet, range, scale, floor: none, furthest: "" }
+}
+
+fn Scale.new(alphabet: Alphabet, range: Range, samples: Tally) -> Scale {
   proved require is_inside(samples, range)
 
   ruler = Ruler(alphabet, range.low, range.high, max_resolution)
   profile: Profile? = if samples.keys.size < 2 { none } else { Profile(alphabet, range, samples) }
-  Gauge { alphabet, range, ruler, profile, floor: none, furthest: "" }
+  Scale { ruler, profile }
 }
 
-pub spec fn Gauge.follows_samples(self) -> Bool { @profile is not none }
+spec fn Scale.fits(self, alphabet: Alphabet, range: Range) -> Bool {
+  @ruler.low == range.low
+    and @ruler.high == range.high
+    and @ruler.fits(alphabet)
+    and if @profile is some(profile) { profile.fits(alphabet, range) }
+}
+
+// A lone sample isn't kept, since it changes neither a cut nor an estimate.
+fn Scale.samples_in(self, range: Range) -> Tally {
+  if @profile is some(profile) { profile.samples_in(range) } else { tally.plain(range, []) }
+}
+
+pub spec fn Gauge.follows_samples(self) -> Bool { @scale.profile is not none }
 
 // The number of a key's characters that an estimate depends on, without samples.
-pub spec fn Gauge.depth(self) -> Int { @ruler.end() }
+pub spec fn Gauge.depth(self) -> Int { @scale.ruler.end() }
 
 // The number of steps from the low bound to the high one.
 pub spec fn Gauge.steps(self) -> Int { width_to(@alphabet, @range.low, @range.high, @depth()) }
@@ -95,7 +121,7 @@ pub spec fn Gauge.steps_to(self, key: Str) -> Int {
 
 // The least that a key can read. It's 0 until there has been a handover.
 pub spec fn Gauge.floor_at(self, key: Str) -> F64 {
-  if @floor is some(floor) and floor.reached <= key { floor.progress } else { 0.0 }
+  if @floor is some(floor) and floor.start <= key { floor.progress } else { 0.0 }
 }
 
 // The share of the range, or of its samples' weight, that lies before a key, from 0 to 1. It never
@@ -112,7 +138,7 @@ pub fn Gauge.progress(self, key: Str) -> F64 {
   }
 
   share = @share_before(key)
-  if @floor is some(floor) and share < floor.progress and floor.reached <= key {
+  if @floor is some(floor) and share < floor.progress and floor.start <= key {
     return floor.progress
   }
 
@@ -129,23 +155,24 @@ fn Gauge.share_before(self, key: Str) -> F64 {
   proof if @steps() > 0 { shares_keep_order(0, 0, @steps()) }
 
   if key <= @range.low { return 0.0 }
-  if @profile is some(profile) {
+  if @scale.profile is some(profile) {
     reading = profile.reading(@alphabet, @range, key)
     return F64(reading) / F64(full_reading)
   }
 
   // A range has no width if the alphabet can't tell its keys apart.
-  if @ruler.width == 0 { return 0.0 }
-  F64(@ruler.mark_of(@alphabet, key)) / F64(@ruler.width)
+  if @scale.ruler.width == 0 { return 0.0 }
+  F64(@scale.ruler.mark_of(@alphabet, key)) / F64(@scale.ruler.width)
 }
 
-// Cuts what's left after the key that the scan has reached, as a split into two would, and returns
-// the later piece for another worker. The gauge's range then ends at the cut, and its progress is
-// measured against that, but doesn't fall below what it had come to. If what's left can't be split,
-// it returns none and leaves the range and the progress as they were.
+// Cuts what's left after the scan's furthest key, as a split into two would, and returns the later
+// piece for another worker. The gauge's range then ends at the cut, and its progress is measured
+// against that, but doesn't fall below what it had come to. If what's left can't be split, it
+// returns none and leaves the range and the progress as they were.
 //
-// Reports can arrive late, so a key before the furthest one that any handover was given counts as
-// that furthest key. Reading progress tells the gauge nothing.
+// `reached` is one report of a key that the scan has reached. Reports can arrive late, so it
+// becomes the furthest key only if no handover was given a later one. Reading progress tells the
+// gauge nothing.
 pub fn Gauge.hand_over(edit self, reached: Str) -> Range? {
   spec had = old @range
   spec furthest = if reached < old @furthest { (old @furthest)[..] } else { reached }
@@ -205,18 +232,14 @@ pub fn Gauge.hand_over(edit self, reached: Str) -> Range? {
 
   if @furthest < reached { @furthest = reached }
   left = try @range.rest_from(@furthest)
-  [cut] = divide.by_samples(@alphabet, left, 2, @samples_in(left)) else return none
+  [cut] = divide.by_samples(@alphabet, left, 2, @scale.samples_in(left)) else return none
   pieces = @range.cut_at([cut])
-  floor = Floor { reached: @furthest, progress: @progress(@furthest) }
-  self = Gauge.following(copy @alphabet, pieces[0], @samples_in(pieces[0]))
-  @furthest = floor.reached
-  @floor = floor
-  pieces[1]
-}
 
-// A lone sample isn't kept, since it changes neither a cut nor an estimate.
-fn Gauge.samples_in(self, range: Range) -> Tally {
-  if @profile is some(profile) { profile.samples_in(range) } else { tally.plain(range, []) }
+  // The floor is read from the old scale, before that's replaced.
+  @floor = Floor { start: @furthest, progress: @progress(@furthest) }
+  @scale = Scale(@alphabet, pieces[0], @scale.samples_in(pieces[0]))
+  @range = pieces[0]
+  pieces[1]
 }
 
 // This holds for any two keys, whether or not they're in the range or the alphabet.
@@ -226,7 +249,7 @@ pub proof fn progress_never_falls(gauge: Gauge, earlier: Str, later: Str) {
 
   (low, high) = (gauge.range.low, gauge.range.high)
   if gauge.range.has(earlier) and gauge.range.has(later) {
-    if gauge.profile is some(profile) {
+    if gauge.scale.profile is some(profile) {
       reading_never_falls(profile, gauge.alphabet, gauge.range, earlier, later)
       shares_keep_order(
         profile.reading(gauge.alphabet, gauge.range, earlier),

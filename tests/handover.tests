@@ -122,6 +122,13 @@ test "a key is remembered though what was left after it couldn't be split" {
   expect_readings(gauge, ["3", "5"], [0.25, 0.75])
 }
 
+test "a handover that gives nothing doesn't move where progress waits" {
+  var gauge = Gauge(Alphabet(keyrange.decimal), Range.all(), ["1", "9"])
+  expect gauge.hand_over("1") == Range("5", none)
+  expect gauge.hand_over("7") is none
+  expect_readings(gauge, ["05", "1", "11", "13"], [0.1, 0.25, 0.25, 0.26])
+}
+
 test "a key is remembered though it was past the high bound" {
   var gauge = Gauge(Alphabet(keyrange.decimal), Range("2", "6"))
   expect gauge.hand_over("7") is none
