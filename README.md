@@ -206,7 +206,7 @@ Those proofs have two limits:
   If the scan is already past all of those keys, it can hand over keys that it has done, and its
   progress can fall. So pass the latest key that the scan has reached.
 
-The claims are in keyrange.stet, gauge.stet, alphabet.stet, range.stet and prefix.stet. What they
+The claims are in keyrange.stet, gauge.stet, alphabet.stet, range.stet and shared_start.stet. What they
 mean by a key's fraction is defined in fraction.stet, and by weight in tally.stet. None of them
 rests on a check at run time.
 

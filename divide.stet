@@ -10,7 +10,7 @@ import ./even { PieceCount, evenly }
 import ./fraction { is_in_place }
 import ./midpoint { key_between }
 import ./parts { divide_further }
-import ./prefix { exists_between, has_every_key, shared_prefix }
+import ./shared_start { is_usable, has_every_usable_key, before_fork }
 import ./range { Range, last_of }
 import ./tally {
   Sample, Tally, gap_of, is_inside, is_lightest, keeps_within, weighs, weighs_piece, weight_between,
@@ -26,10 +26,13 @@ internal fn by_samples(
 ) -> List<Text> {
   proved require is_inside(samples, range)
   claim result.size < pieces and range.is_divided_by(result)
-  claim if result.size < pieces - 1 { has_every_key(alphabet, range.low, range.high, result) }
+  claim if result.size < pieces - 1 {
+    has_every_usable_key(alphabet, range.low, range.high, result)
+  }
+
   claim is_balanced(samples, range, pieces, result)
   claim if samples.keys.is_empty() {
-    every key in result { exists_between(alphabet, range.low, range.high, key) }
+    every key in result { is_usable(alphabet, range.low, range.high, key) }
   }
 
   claim if samples.keys.is_empty() and pieces <= 1 << 31 {
@@ -74,11 +77,11 @@ fn separator(alphabet: Alphabet, before: Str, after: Str) -> Text {
   claim before < result <= after
 
   // No separator is shorter than `after`, cut off at the first character that differs.
-  shared = shared_prefix(before, after).size
-  proof cut_after_fork(before, after, shared)
+  offset = before_fork(before, after).size
+  proof cut_after_fork(before, after, offset)
   (_, char_size) =
-    after.bytes.decode_char(shared) else panic("the later key goes on past the shared prefix")
-  shortest = after[..shared + char_size]
+    after.bytes.decode_char(offset) else panic("the later key has a character at the fork")
+  shortest = after[..offset + char_size]
 
   // The middle of the gap is a better guess, if it's as short.
   if key_between(alphabet, before, after) is some(middle)
@@ -90,19 +93,19 @@ fn separator(alphabet: Alphabet, before: Str, after: Str) -> Text {
 }
 
 // The later of two keys is still later when it's cut off after the character where they fork.
-proof fn cut_after_fork(before: Str, after: Str, shared: Int) {
+proof fn cut_after_fork(before: Str, after: Str, offset: Int) {
   require before < after,
-    after.is_boundary(shared),
-    length(after.bytes[..shared]) == fork(before, after)
-  claim shared < after.size and utf8_whole(after, shared)
+    after.is_boundary(offset),
+    length(after.bytes[..offset]) == fork(before, after)
+  claim offset < after.size and utf8_whole(after, offset)
   claim {
-    end = shared + utf8_width(after[shared])
+    end = offset + utf8_width(after[offset])
     after.is_boundary(end) and before < after.bytes[..end] <= after
   }
 
   order_of(before, after)
-  char_at_offset(after, shared)
-  end = shared + utf8_width(after[shared])
+  char_at_offset(after, offset)
+  end = offset + utf8_width(after[offset])
   cut_between_chars(after, end)
   order_at(before, after.bytes[..end], fork(before, after))
 }

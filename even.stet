@@ -8,7 +8,9 @@ import ./fraction {
   high_value, is_in_place, later_digits_are_small, later_high_digits_are_small, offset_to, one,
   reaches, value, value_past_the_end, width_to,
 }
-import ./prefix { exists_between, has_every_key, has_keys_so_far, prefix_is_shared, prefix_length }
+import ./shared_start {
+  is_usable, has_every_usable_key, skips_no_usable_key, keys_have_shared_start, shared_start_length,
+}
 import ./range { bounds_of_part, divides, is_before, last_of }
 import ./ruler { Ruler, mark_is_inside, marks_keep_order, max_resolution }
 
@@ -21,12 +23,12 @@ const marks_per_piece = 1024
 const leeway_parts = 20
 
 // Returns the boundaries of pieces that are equally wide. There are fewer than `pieces - 1` only if
-// they're all the keys that the alphabet spells between the bounds.
+// they're all the usable keys between the bounds.
 internal fn evenly(alphabet: Alphabet, low: Str, high: Str?, pieces: PieceCount) -> List<Text> {
   proved require if high is some(end) { low <= end }
   claim result.size < pieces and divides(low, high, result)
-  claim every key in result { exists_between(alphabet, low, high, key) }
-  claim if result.size < pieces - 1 { has_every_key(alphabet, low, high, result) }
+  claim every key in result { is_usable(alphabet, low, high, key) }
+  claim if result.size < pieces - 1 { has_every_usable_key(alphabet, low, high, result) }
   claim if pieces <= 1 << 31 {
     every index, key in result { is_in_place(alphabet, low, high, key, index + 1, pieces) }
   }
@@ -45,18 +47,18 @@ internal fn evenly(alphabet: Alphabet, low: Str, high: Str?, pieces: PieceCount)
       and last_of(low, boundaries) == last_of(low, marks[..index])
 
     // No key is skipped while some are still wanted.
-    invariant if missing > 0 { has_keys_so_far(alphabet, low, high, boundaries) }
+    invariant if missing > 0 { skips_no_usable_key(alphabet, low, high, boundaries) }
 
     (start, end) = bounds_of_part(low, high, marks, index)
     var key: Text = start
-    proof prefix_is_shared(low, high, key)
+    proof keys_have_shared_start(low, high, key)
     while missing > 0
         and alphabet.key_after(key, ruler.start) is some(next)
         and is_before(next, end) {
       invariant divides(low, high, boundaries) and last_of(low, boundaries) == key
       invariant agree(low, key, ruler.start) and ruler.start <= length(key) and low <= key
       invariant index == marks.size or key < marks[index]
-      invariant if missing > 0 { has_keys_so_far(alphabet, low, high, boundaries) }
+      invariant if missing > 0 { skips_no_usable_key(alphabet, low, high, boundaries) }
 
       proof { follows_in_range(alphabet, low, high, key) }
 
@@ -77,7 +79,7 @@ internal fn evenly(alphabet: Alphabet, low: Str, high: Str?, pieces: PieceCount)
 fn keys_of_marks(alphabet: Alphabet, ruler: Ruler, high: Str?) -> List<Text> {
   proved require ruler.fits(alphabet), ruler.high == high
   claim result.size <= ruler.width and divides(ruler.low, high, result)
-  claim every key in result { exists_between(alphabet, ruler.low, high, key) }
+  claim every key in result { is_usable(alphabet, ruler.low, high, key) }
 
   var keys = List<Text>(), digits = List<Digit>()
   keys.reserve(ruler.width)
@@ -99,7 +101,7 @@ fn keys_of_marks(alphabet: Alphabet, ruler: Ruler, high: Str?) -> List<Text> {
 fn divide_width(alphabet: Alphabet, ruler: Ruler, pieces: PieceCount) -> List<Text> {
   proved require ruler.fits(alphabet), pieces <= ruler.width
   claim result.size == pieces - 1 and divides(ruler.low, ruler.high, result)
-  claim every key in result { exists_between(alphabet, ruler.low, ruler.high, key) }
+  claim every key in result { is_usable(alphabet, ruler.low, ruler.high, key) }
   claim every index, key in result { is_near_mark(alphabet, ruler, key, index + 1, pieces) }
 
   (step, remainder) = (ruler.width / pieces, ruler.width % pieces)

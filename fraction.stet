@@ -3,7 +3,7 @@
 
 import ./alphabet { Alphabet, after_digit, rank, rank_steps, spells }
 import ./codes { agree, code_at, cut_between_chars, is_tail, length, order_at }
-import ./prefix { prefix_is_shared, prefix_length }
+import ./shared_start { keys_have_shared_start, shared_start_length }
 
 pub spec fn radix_at(alphabet: Alphabet, index: Int) -> Int { alphabet.chars_at(index).size }
 
@@ -112,9 +112,9 @@ internal proof fn reads_digit(alphabet: Alphabet, unread: [u8], key: [u8], start
   claim is_unread(alphabet, after_digit(unread, chars), key, start, index + 1)
 }
 
-// A high bound's fraction. It's 1 if the bound is past every key with the range's prefix.
+// A high bound's fraction. It's 1 if the bound is past every key with the range's shared start.
 pub spec fn high_value(alphabet: Alphabet, low: Str, high: Str?, end: Int) -> Int {
-  start = prefix_length(low, high)
+  start = shared_start_length(low, high)
   if high is some(key) and agree(low, key, start) {
     value(alphabet, key, start, end)
   } else {
@@ -124,18 +124,18 @@ pub spec fn high_value(alphabet: Alphabet, low: Str, high: Str?, end: Int) -> In
 
 // The high bound's fraction less the low one's, with both cut off before position `end`.
 pub spec fn width_to(alphabet: Alphabet, low: Str, high: Str?, end: Int) -> Int {
-  high_value(alphabet, low, high, end) - value(alphabet, low, prefix_length(low, high), end)
+  high_value(alphabet, low, high, end) - value(alphabet, low, shared_start_length(low, high), end)
 }
 
 // A key's fraction less the low bound's, in the same way.
 pub spec fn offset_to(alphabet: Alphabet, low: Str, high: Str?, key: Str, end: Int) -> Int {
-  start = prefix_length(low, high)
+  start = shared_start_length(low, high)
   value(alphabet, key, start, end) - value(alphabet, low, start, end)
 }
 
 // A key's fraction is between those of its range's bounds.
 internal proof fn value_is_in_range(alphabet: Alphabet, low: Str, high: Str?, key: Str, end: Int) {
-  spec start = prefix_length(low, high)
+  spec start = shared_start_length(low, high)
 
   require low <= key, start <= end
   require if high is some(bound) { key < bound or key == low == bound }
@@ -146,7 +146,7 @@ internal proof fn value_is_in_range(alphabet: Alphabet, low: Str, high: Str?, ke
     <= high_value(alphabet, low, high, end)
     <= one(alphabet, start, end)
 
-  prefix_is_shared(low, high, key)
+  keys_have_shared_start(low, high, key)
   value_never_falls(alphabet, low, key, start, end)
   value_is_at_most_one(alphabet, key, start, end)
   if high is some(bound) and agree(low, bound, start) {
@@ -162,7 +162,7 @@ pub spec fn is_flat_from(alphabet: Alphabet, low: Str, high: Str?, end: Int) -> 
 
 // Bounds with no width between them can't gain any once their digits have been used up.
 internal proof fn stays_flat(alphabet: Alphabet, low: Str, high: Str?, high_key: Str, end: Int) {
-  spec start = prefix_length(low, high)
+  spec start = shared_start_length(low, high)
 
   require start <= end, width_to(alphabet, low, high, end) == 0
   require if high is some(key) and agree(low, key, start) { key == high_key }
@@ -225,7 +225,7 @@ pub spec fn is_in_place(
   opaque
   every end: Size {
     width = width_to(alphabet, low, high, end)
-    if reaches(alphabet, prefix_length(low, high), end) and width >= 1024 * pieces {
+    if reaches(alphabet, shared_start_length(low, high), end) and width >= 1024 * pieces {
       -width <= 20 * (offset_to(alphabet, low, high, key, end) * pieces - number * width) <= width
     }
   }
@@ -263,15 +263,15 @@ internal proof fn later_high_digits_are_small(
   at: Int,
   end: Int,
 ) {
-  require prefix_length(low, high) <= at <= end
+  require shared_start_length(low, high) <= at <= end
 
   spec unit = one(alphabet, at, end)
   claim 0
     <= high_value(alphabet, low, high, end) - high_value(alphabet, low, high, at) * unit
     <= unit
 
-  one_splits(alphabet, prefix_length(low, high), at, end)
+  one_splits(alphabet, shared_start_length(low, high), at, end)
   if high is some(key) {
-    later_digits_are_small(alphabet, key, prefix_length(low, high), at, end)
+    later_digits_are_small(alphabet, key, shared_start_length(low, high), at, end)
   }
 }

@@ -5,7 +5,7 @@ import ./divide
 import ./fraction {
   is_flat_from, is_in_place, offset_to, radix_at, value_is_in_range, value_never_falls, width_to,
 }
-import ./prefix { exists_between, prefix_length }
+import ./shared_start { is_usable, shared_start_length }
 import ./profile { Profile, full_reading, reading_never_falls }
 import ./range { Range, is_before }
 import ./ruler { Ruler, max_resolution }
@@ -218,11 +218,11 @@ pub fn Gauge.hand_over(edit self, reached: Str) -> Range? {
     }
   }
 
-  // It returns none only if no key is left to cut at, and then it only remembers the key.
+  // It returns none only if no usable key is left to cut at, and then it only remembers the key.
   claim if not is_before(furthest, had.high) { result is none }
   claim if result is none { identical(self, Gauge { ..old self, furthest: @furthest }) }
   claim if result is none {
-    every key: Text { not exists_between(@alphabet, from, had.high, key) }
+    every key: Text { not is_usable(@alphabet, from, had.high, key) }
   }
 
   // Without samples, the cut is halfway through what's left.
@@ -261,7 +261,7 @@ pub proof fn progress_never_falls(gauge: Gauge, earlier: Str, later: Str) {
 
     value_is_in_range(gauge.alphabet, low, high, earlier, gauge.depth())
     value_is_in_range(gauge.alphabet, low, high, later, gauge.depth())
-    value_never_falls(gauge.alphabet, earlier, later, prefix_length(low, high), gauge.depth())
+    value_never_falls(gauge.alphabet, earlier, later, shared_start_length(low, high), gauge.depth())
     if gauge.steps() > 0 {
       shares_keep_order(gauge.steps_to(earlier), gauge.steps_to(later), gauge.steps())
     }

@@ -12,7 +12,7 @@ import ./even
 import ./fraction { is_in_place }
 import ./gauge as gauges
 import ./midpoint
-import ./prefix { exists_between, has_every_key }
+import ./shared_start { is_usable, has_every_usable_key }
 import ./range as ranges
 import ./tally { Tally, are_allowed, is_lightest }
 
@@ -58,10 +58,10 @@ pub fn split(
     }
   }
 
-  // There are fewer pieces only if every key that exists already starts one.
+  // There are fewer pieces only if every usable key already starts one.
   claim if result.size < pieces {
     every key: Text {
-      if exists_between(alphabet, range.low, range.high, key) {
+      if is_usable(alphabet, range.low, range.high, key) {
         any piece in result { piece.low == key }
       }
     }
@@ -80,9 +80,12 @@ pub fn boundaries(
 ) -> List<Text> {
   claim terminates
   claim result.size < pieces and range.is_divided_by(result)
-  claim if result.size < pieces - 1 { has_every_key(alphabet, range.low, range.high, result) }
+  claim if result.size < pieces - 1 {
+    has_every_usable_key(alphabet, range.low, range.high, result)
+  }
+
   claim if samples.is_empty() {
-    every key in result { exists_between(alphabet, range.low, range.high, key) }
+    every key in result { is_usable(alphabet, range.low, range.high, key) }
   }
 
   claim if samples.is_empty() and pieces <= 1 << 31 {
@@ -128,7 +131,7 @@ pub fn weighted_split(
   // Weights never cost a piece.
   claim if succeeds and result.size < pieces {
     every key: Text {
-      if exists_between(alphabet, range.low, range.high, key) {
+      if is_usable(alphabet, range.low, range.high, key) {
         any piece in result { piece.low == key }
       }
     }
@@ -148,7 +151,7 @@ pub fn weighted_boundaries(
   claim succeeds == are_allowed(samples)
   claim if succeeds { result.size < pieces and range.is_divided_by(result) }
   claim if succeeds and result.size < pieces - 1 {
-    has_every_key(alphabet, range.low, range.high, result)
+    has_every_usable_key(alphabet, range.low, range.high, result)
   }
 
   claim if succeeds { is_lightest(samples, range, pieces, result) }
@@ -168,9 +171,9 @@ pub fn between(alphabet: Alphabet, low: Str, high: Str?) -> Text? fails Reversed
   claim terminates
   claim fails == (high is some(end) and end < low)
   claim if succeeds and result is some(key) { low < key and not (high is some(end) and end <= key) }
-  claim if succeeds and result is some(key) { exists_between(alphabet, low, high, key) }
+  claim if succeeds and result is some(key) { is_usable(alphabet, low, high, key) }
   claim if succeeds and result is none {
-    every key: Text { not exists_between(alphabet, low, high, key) }
+    every key: Text { not is_usable(alphabet, low, high, key) }
   }
 
   if high is some(end) and end < low { fail ReversedBounds {} }

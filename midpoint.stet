@@ -1,16 +1,16 @@
 // Finds a short key between two others.
 
 import ./alphabet { Alphabet, Digit }
-import ./prefix { exists_between, prefix_is_shared }
+import ./shared_start { is_usable, keys_have_shared_start }
 import ./range { is_before }
 import ./ruler { Ruler, mark_is_inside, plain_key_is_unique }
 
-// Returns none only if the alphabet spells no key between the bounds.
+// Returns none only if there's no usable key between the bounds.
 internal fn key_between(alphabet: Alphabet, low: Str, high: Str?) -> Text? {
   proved require if high is some(end) { low <= end }
-  claim if result is some(key) { exists_between(alphabet, low, high, key) }
+  claim if result is some(key) { is_usable(alphabet, low, high, key) }
   claim if result is none {
-    every key: Text { not exists_between(alphabet, low, high, key) }
+    every key: Text { not is_usable(alphabet, low, high, key) }
   }
 
   // A width of 2 has a mark in the middle, so no shortest key needs more digits than that.
@@ -35,9 +35,9 @@ internal fn key_between(alphabet: Alphabet, low: Str, high: Str?) -> Text? {
 
   // Any key that's left ends in zeros.
   prove every key: Text {
-    if exists_between(alphabet, low, high, key) { alphabet.can_follow(low, ruler.start, key) }
+    if is_usable(alphabet, low, high, key) { alphabet.can_follow(low, ruler.start, key) }
   } by {
-    prefix_is_shared(low, high, key)
+    keys_have_shared_start(low, high, key)
   }
 
   next = try alphabet.key_after(low, ruler.start)

@@ -5,7 +5,9 @@ part proofs/parts
 
 import ./alphabet { Alphabet }
 import ./even { evenly }
-import ./prefix { exists_between, has_every_key, has_keys_so_far, part_keeps_prefix }
+import ./shared_start {
+  is_usable, has_every_usable_key, skips_no_usable_key, part_keeps_shared_start,
+}
 import ./queue { Queue, Turn }
 import ./range { Range, bounds_of_part, divides, is_under, last_of }
 import ./tally { Tally }
@@ -32,7 +34,7 @@ internal fn divide_further(
   claim result.size <= separators.size + extra and range.is_divided_by(result)
   claim every key in separators { result.has(key) }
   claim if result.size < separators.size + extra {
-    has_every_key(alphabet, range.low, range.high, result)
+    has_every_usable_key(alphabet, range.low, range.high, result)
   }
 
   parts = divide_parts(alphabet, range, samples, separators, extra)
@@ -174,18 +176,23 @@ fn join_parts(
   spec are_full = (old parts).all(part => part.is_full)
   claim result.size == separators.size + boundary_count(old parts) and range.is_divided_by(result)
   claim every key in separators { result.has(key) }
-  claim if are_full { has_every_key(alphabet, range.low, range.high, result) }
+  claim if are_full {
+    has_every_usable_key(alphabet, range.low, range.high, result)
+  }
 
   var boundaries = List<Text>()
   for index, part in take parts {
     invariant boundaries.size == min(index, separators.size) + boundary_count((old parts)[..index])
     invariant range.is_divided_by(boundaries)
     invariant every at in 0..min(index, separators.size) { boundaries.has(separators[at]) }
-    invariant if are_full { has_keys_so_far(alphabet, range.low, range.high, boundaries) }
+    invariant if are_full {
+      skips_no_usable_key(alphabet, range.low, range.high, boundaries)
+    }
+
     invariant if index <= separators.size {
       last_of(range.low, boundaries) == last_of(range.low, separators[..index])
     } else if are_full {
-      has_every_key(alphabet, range.low, range.high, boundaries)
+      has_every_usable_key(alphabet, range.low, range.high, boundaries)
     }
 
     spec high = range.piece_high(separators, index)

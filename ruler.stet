@@ -14,7 +14,7 @@ import ./fraction {
   reads_digit, starts_reading, stays_flat, value, value_is_in_range, value_never_falls,
   value_past_the_end, width_to,
 }
-import ./prefix { prefix_is_shared, prefix_length, range_prefix }
+import ./shared_start { keys_have_shared_start, shared_start_length, shared_start_of }
 import ./range { is_under }
 
 // One more digit of the largest radix, which is under 2^21, still leaves this inside an Int.
@@ -27,9 +27,9 @@ internal type Resolution = Int where 2 <= it <= max_resolution
 internal type Ruler {
   // What every key in the range starts with. It isn't part of the fraction, so it needn't be in the
   // alphabet.
-  prefix: Text,
+  shared_start: Text,
 
-  // The position of the first digit, which is the number of characters in the prefix.
+  // The position of the first digit, which is the number of characters in the shared start.
   internal readonly start: Size,
   low_digits: List<Digit>,
   internal readonly width: Int,
@@ -52,8 +52,8 @@ internal spec fn Ruler.ends_at_one(self, alphabet: Alphabet) -> Bool {
   @low_value(alphabet, @end()) + @width == one(alphabet, @start, @end())
 }
 
-// Whether a key is the shortest spelling of some mark: the prefix, and then digits of which the
-// last isn't a zero.
+// Whether a key is the shortest spelling of some mark: the shared start, and then digits of which
+// the last isn't a zero.
 internal spec fn Ruler.is_plain(self, alphabet: Alphabet, key: [u8]) -> Bool {
   agree(@low, key, @start)
     and @start <= length(key) <= @end()
@@ -69,9 +69,9 @@ internal spec fn Ruler.mark(self, alphabet: Alphabet, key: [u8]) -> Int {
 // Whether the ruler holds the subtraction of its bounds in this alphabet.
 internal spec fn Ruler.fits(self, alphabet: Alphabet) -> Bool {
   (if @high is some(high) { @low <= high })
-    and @start == prefix_length(@low, @high)
-    and @start == length(@prefix)
-    and agree(@prefix, @low, @start)
+    and @start == shared_start_length(@low, @high)
+    and @start == length(@shared_start)
+    and agree(@shared_start, @low, @start)
     and reaches(alphabet, @start, @end())
     and (every index, digit in @low_digits {
       digit == digit_at(alphabet, @low, @start, @start + index)
@@ -96,27 +96,27 @@ internal fn Ruler.new(alphabet: Alphabet, low: Str, high: Str?, resolution: Reso
   claim result.has_resolution(alphabet, resolution)
   claim terminates
 
-  // A high bound that's past every key with the prefix is the fraction 1, which is a difference of
-  // 1 before any digit, and then zeros.
-  prefix = range_prefix(low, high)
-  (high_key, whole) = if high is some(end) and end.starts_with(prefix) {
+  // A high bound that's past every key with the shared start is the fraction 1, which is a
+  // difference of 1 before any digit, and then zeros.
+  shared = shared_start_of(low, high)
+  (high_key, whole) = if high is some(end) and end.starts_with(shared) {
     (end, 0)
   } else {
-    (prefix, 1)
+    (shared, 1)
   }
 
   var width = whole
 
-  start = prefix.char_count()
+  start = shared.char_count()
   proof {
-    utf8_chars_size(prefix)
-    cut_between_chars(low, prefix.size)
-    if high is some(end) { starts_with_chars(end, prefix) }
-    starts_reading(alphabet, high_key, prefix)
+    utf8_chars_size(shared)
+    cut_between_chars(low, shared.size)
+    if high is some(end) { starts_with_chars(end, shared) }
+    starts_reading(alphabet, high_key, shared)
   }
 
   prove (whole == 0) == (high is some(end) and agree(low, end, start))
-  var low_reader = DigitReader(low, prefix.size), high_reader = DigitReader(high_key, prefix.size)
+  var low_reader = DigitReader(low, shared.size), high_reader = DigitReader(high_key, shared.size)
   var low_digits = List<Digit>()
 
   // A digit uses up a byte of a bound or a listed position, or else widens the range, so the loop
@@ -155,7 +155,14 @@ internal fn Ruler.new(alphabet: Alphabet, low: Str, high: Str?, resolution: Reso
     low_digits.push(low_digit)
   }
 
-  Ruler { prefix, start, low_digits, width, low: proof_only(low), high: proof_only(high) }
+  Ruler {
+    shared_start: shared,
+    start,
+    low_digits,
+    width,
+    low: proof_only(low),
+    high: proof_only(high),
+  }
 }
 
 // Subtracts the low bound from a key.
@@ -165,11 +172,11 @@ internal inline fn Ruler.mark_of(self, alphabet: Alphabet, key: Str) -> Int {
 
   proof {
     value_is_in_range(alphabet, @low, @high, key, @end())
-    starts_with_chars(key, @prefix)
-    starts_reading(alphabet, key, @prefix)
+    starts_with_chars(key, @shared_start)
+    starts_reading(alphabet, key, @shared_start)
   }
 
-  var reader = DigitReader(key, @prefix.size), mark = 0
+  var reader = DigitReader(key, @shared_start.size), mark = 0
   for index, low_digit in @low_digits {
     spec at = @start + index
 
@@ -307,7 +314,7 @@ inline fn Ruler.add_to_low(
   carry
 }
 
-// The prefix, and then a character for each digit.
+// The shared start, and then a character for each digit.
 inline fn Ruler.spell(self, alphabet: Alphabet, digits: [Digit]) -> Text {
   proved require @fits(alphabet),
     every index, digit in digits { digit < radix_at(alphabet, @start + index) }
@@ -317,8 +324,8 @@ inline fn Ruler.spell(self, alphabet: Alphabet, digits: [Digit]) -> Text {
   }
 
   var key = ""
-  key.reserve(@prefix.size + digits.size)
-  key.add(@prefix)
+  key.reserve(@shared_start.size + digits.size)
+  key.add(@shared_start)
   for index, digit in digits {
     invariant length(key) == @start + index and agree(@low, key, @start)
 

@@ -4,16 +4,14 @@ part of even
 
 // `key_after` can reach each of the range's later keys.
 proof fn follows_in_range(alphabet: Alphabet, low: Str, high: Str?, from: Str) {
-  spec start = prefix_length(low, high)
+  spec start = shared_start_length(low, high)
 
   require (if high is some(end) { low <= end }), agree(low, from, start)
 
   claim every key: Text {
-    if exists_between(alphabet, low, high, key) and from < key {
-      alphabet.can_follow(from, start, key)
-    }
+    if is_usable(alphabet, low, high, key) and from < key { alphabet.can_follow(from, start, key) }
   } by {
-    prefix_is_shared(low, high, key)
+    keys_have_shared_start(low, high, key)
   }
 }
 

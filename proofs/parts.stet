@@ -3,14 +3,14 @@
 
 part of parts
 
-// Whether a part is divided at keys that exist, with enough for its share, and at all of them if
+// Whether a part is divided at usable keys, with enough for its share, and at all of them if
 // it's full.
 spec fn Part.fits(self, alphabet: Alphabet, low: Str, high: Str?) -> Bool {
   0 <= @share <= @boundaries.size
     and divides(low, high, @boundaries)
-    and (every key in @boundaries { exists_between(alphabet, low, high, key) })
+    and (every key in @boundaries { is_usable(alphabet, low, high, key) })
     and if @is_full {
-      @share == @boundaries.size and has_every_key(alphabet, low, high, @boundaries)
+      @share == @boundaries.size and has_every_usable_key(alphabet, low, high, @boundaries)
     }
 }
 
@@ -76,10 +76,10 @@ proof fn append_part(low: Str, high: Str?, keys: [Text], to: Str?, added: [Text]
   claim last_of(low, keys + added) == last_of(last_of(low, keys), added)
 }
 
-// Whether none of a range's keys are strictly between `from` and `to`.
-spec fn has_no_key(alphabet: Alphabet, low: Str, high: Str?, from: Str, to: Str?) -> Bool {
+// Whether none of a range's usable keys are strictly between `from` and `to`.
+spec fn has_no_usable_key(alphabet: Alphabet, low: Str, high: Str?, from: Str, to: Str?) -> Bool {
   every key: Text {
-    not (exists_between(alphabet, low, high, key) and from < key and is_under(key, to))
+    not (is_usable(alphabet, low, high, key) and from < key and is_under(key, to))
   }
 }
 
@@ -95,18 +95,17 @@ proof fn append_whole_part(
   spec from = last_of(low, keys)
 
   require can_end_part(low, high, keys, to), divides(from, to, added)
-  require has_keys_so_far(alphabet, low, high, keys), has_every_key(alphabet, from, to, added)
+  require skips_no_usable_key(alphabet, low, high, keys),
+    has_every_usable_key(alphabet, from, to, added)
 
-  claim has_keys_so_far(alphabet, low, high, keys + added)
-  claim has_no_key(alphabet, low, high, last_of(from, added), to)
+  claim skips_no_usable_key(alphabet, low, high, keys + added)
+  claim has_no_usable_key(alphabet, low, high, last_of(from, added), to)
 
   prove every key: Text {
-    if exists_between(alphabet, low, high, key) and from < key and is_under(key, to) {
-      added.has(key)
-    }
+    if is_usable(alphabet, low, high, key) and from < key and is_under(key, to) { added.has(key) }
   } by {
-    part_keeps_prefix(low, high, from, to)
-    prove exists_between(alphabet, from, to, key)
+    part_keeps_shared_start(low, high, from, to)
+    prove is_usable(alphabet, from, to, key)
   }
 
   prove every key in added { key <= last_of(from, added) }

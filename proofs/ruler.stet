@@ -136,7 +136,7 @@ internal proof fn mark_is_inside(ruler: Ruler, alphabet: Alphabet, key: Str) {
     value_never_falls(alphabet, key, ruler.low, ruler.start, ruler.end())
   }
 
-  prefix_is_shared(ruler.low, ruler.high, key)
+  keys_have_shared_start(ruler.low, ruler.high, key)
   if ruler.high is some(high) and high <= key {
     value_never_falls(alphabet, high, key, ruler.start, ruler.end())
   }

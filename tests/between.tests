@@ -63,7 +63,7 @@ test "between long bounds over a large alphabet, no shorter key would do" (seed:
 
   // If any shorter key is inside, so is one that leaves the low bound at its last character.
   chars = case.low.char_list()
-  for size in case.prefix().char_count()..min(key.char_count() - 1, chars.size + 1) {
+  for size in case.shared_start().char_count()..min(key.char_count() - 1, chars.size + 1) {
     stem = chars[..size].map(char => "{char}").join("")
     for char in case.scheme.chars_at(size)[1..] {
       other = "{stem}{char}"

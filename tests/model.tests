@@ -26,14 +26,14 @@ pub fn Case.is_inside(self, key: Str) -> Bool {
 
 // The longest text that every key in the range starts with. It follows the low bound until some
 // key in the range has a later character.
-pub fn Case.prefix(self) -> Text {
-  var prefix = ""
+pub fn Case.shared_start(self) -> Text {
+  var shared = ""
   for char in @low.chars {
-    if char_after(char) is some(later) and @is_inside("{prefix}{later}") { break }
-    prefix.push_char(char)
+    if char_after(char) is some(later) and @is_inside("{shared}{later}") { break }
+    shared.push_char(char)
   }
 
-  prefix
+  shared
 }
 
 fn char_after(char: Char) -> Char? {
@@ -44,14 +44,14 @@ fn char_after(char: Char) -> Char? {
   none
 }
 
-// Whether a key is the prefix followed by the alphabet's characters.
+// Whether a key is the shared start followed by the alphabet's characters.
 pub fn Case.spells(self, key: Str) -> Bool {
   chars = key.char_list()
-  for index in @prefix().char_count()..chars.size {
+  for index in @shared_start().char_count()..chars.size {
     if not @scheme.chars_at(index).has(chars[index]) { return false }
   }
 
-  key.starts_with(@prefix())
+  key.starts_with(@shared_start())
 }
 
 // Whether a key ends in its position's first character.
@@ -63,7 +63,7 @@ pub fn Case.ends_in_zero(self, key: Str) -> Bool {
 // Lists the keys that are strictly inside the range, shortest first, by trying every spelling. It
 // stops after the length at which `is_enough` is true, or when no longer key could be inside.
 pub fn Case.keys_inside(self, is_enough: fn([Text]) -> Bool) -> List<Text> {
-  var found = List<Text>(), stems: List<Text> = [@prefix()]
+  var found = List<Text>(), stems: List<Text> = [@shared_start()]
   while not stems.is_empty() and not is_enough(found) {
     longer = stems.flat_map(stem => @scheme.chars_at(stem.char_count()).map(char => "{stem}{char}"))
     stems = longer.filter(key => @is_inside(key) or @low.starts_with(key))
@@ -77,10 +77,10 @@ pub fn Case.keys_inside(self, is_enough: fn([Text]) -> Bool) -> List<Text> {
 fn Case.depth(self) -> Int { 100 + max(@low.char_count(), (@high else "").char_count()) }
 
 // A key's fraction, in units of its last digit. None is the fraction 1, as is a high bound that's
-// past every key with the prefix.
+// past every key with the shared start.
 pub fn Case.value(self, key: Str?) -> Integer {
-  start = @prefix().char_count()
-  is_one = not (key is some(text) and text.starts_with(@prefix()))
+  start = @shared_start().char_count()
+  is_one = not (key is some(text) and text.starts_with(@shared_start()))
   chars = (key else "").char_list()
   var value = Integer.from_int(Int(is_one)), is_spelled = not is_one
   for index in start..start + @depth() {
@@ -197,7 +197,7 @@ pub fn Case.random_long_keys(self, edit rng: Rng, count: Int) -> List<Text> {
 
 // Keys in and around a case's range, in no order and with repeats.
 pub fn Case.random_keys(self, edit rng: Rng, count: Int) -> List<Text> {
-  starts = [@prefix(), @prefix(), @low, @high else ""]
+  starts = [@shared_start(), @shared_start(), @low, @high else ""]
   var keys = List<Text>()
   for _ in 0..count {
     keys.push(@scheme.random_key(edit rng, starts[rng.below(starts.size)], 4))

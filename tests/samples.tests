@@ -129,7 +129,7 @@ test "boundaries keep to the alphabet if the bounds and the samples do" (seed: u
   for _ in 0..10 {
     case = model.random_case(edit rng)
     if not case.spells(case.low) { continue }
-    if case.high is some(high) and high.starts_with(case.prefix()) and not case.spells(high) {
+    if case.high is some(high) and high.starts_with(case.shared_start()) and not case.spells(high) {
       continue
     }
 

@@ -115,7 +115,7 @@ test "a boundary is near its place, and no shorter key is about as near" (seed: 
 
     // The nearest shorter keys are among those that differ from a start of it in the last place.
     chars = key.char_list()
-    for size in case.prefix().char_count()..chars.size {
+    for size in case.shared_start().char_count()..chars.size {
       stem = chars[..size].map(char => "{char}").join("")
       for char in case.scheme.chars_at(size) {
         other = "{stem}{char}"

@@ -1,4 +1,7 @@
-// The start that all of a range's keys share. It's kept as it is, so it needn't be in the alphabet.
+// A range's shared start, and its usable keys.
+//
+// The shared start is the longest text that all of the range's keys begin with. It's kept as it is,
+// so it needn't be in the alphabet.
 
 import ./alphabet { Alphabet, spells }
 import ./codes {
@@ -8,9 +11,9 @@ import ./range { is_under, last_of }
 
 const last_code = 0x10_ffff
 
-// The number of characters in the longest text that all of a range's keys begin with, as
-// `prefix_is_shared` and `prefix_is_longest` show. In an empty range, it's all of the low bound.
-pub spec fn prefix_length(low: Str, high: Str?) -> Int {
+// The number of characters in the shared start, as `keys_have_shared_start` and
+// `shared_start_is_longest` show. In an empty range, it's all of the low bound.
+pub spec fn shared_start_length(low: Str, high: Str?) -> Int {
   opaque
 
   claim 0 <= result <= length(low)
@@ -37,42 +40,50 @@ spec fn past_last_codes(key: Str, from: Int) -> Int {
   if code_at(key, from) == last_code { past_last_codes(key, from + 1) } else { from }
 }
 
-// Whether a key exists between two bounds: it's strictly between them, and the alphabet spells all
-// of it after their prefix.
-pub spec fn exists_between(alphabet: Alphabet, low: Str, high: Str?, key: Str) -> Bool {
-  low < key and is_under(key, high) and spells(alphabet, key, prefix_length(low, high), length(key))
+// Whether a key is strictly between two bounds, and the alphabet spells all of it after their
+// range's shared start.
+pub spec fn is_usable(alphabet: Alphabet, low: Str, high: Str?, key: Str) -> Bool {
+  low < key
+    and is_under(key, high)
+    and spells(alphabet, key, shared_start_length(low, high), length(key))
 }
 
-// Whether a list has all the keys that exist between two bounds.
-pub spec fn has_every_key(alphabet: Alphabet, low: Str, high: Str?, keys: [Text]) -> Bool {
+// Whether a list has all the usable keys between two bounds.
+pub spec fn has_every_usable_key(alphabet: Alphabet, low: Str, high: Str?, keys: [Text]) -> Bool {
   every key: Text {
-    if exists_between(alphabet, low, high, key) { keys.has(key) }
+    if is_usable(alphabet, low, high, key) { keys.has(key) }
   }
 }
 
-// Whether a list has skipped no key on the way to its last one.
-internal spec fn has_keys_so_far(alphabet: Alphabet, low: Str, high: Str?, keys: [Text]) -> Bool {
+// Whether a list has skipped no usable key on the way to its last one.
+internal spec fn skips_no_usable_key(
+  alphabet: Alphabet,
+  low: Str,
+  high: Str?,
+  keys: [Text],
+) -> Bool {
   every key: Text {
-    if exists_between(alphabet, low, high, key) and key <= last_of(low, keys) { keys.has(key) }
+    if is_usable(alphabet, low, high, key) and key <= last_of(low, keys) { keys.has(key) }
   }
 }
 
-// What the bounds share, and one more character in a range like "logs/" to "logs0". That's the
-// usual way to name a folder's keys, and the slash is seldom in the alphabet.
-internal fn range_prefix(low: Str, high: Str?) -> Str {
+// The shared start can go on past the point where the bounds fork. In "logs/" to "logs0", which is
+// the usual way to name a folder's keys, it has the slash too. In such a range, or one with no high
+// bound, it also has any run of U+10FFFF that comes next in the low bound.
+internal fn shared_start_of(low: Str, high: Str?) -> Str {
   claim low.is_boundary(result.size) and result == low[..result.size]
-  claim length(result) == prefix_length(low, high)
+  claim length(result) == shared_start_length(low, high)
 
   end = high else return with_last_chars(low, 0)
-  shared = shared_prefix(low, end)
-  proof char_at_offset(low, shared.size)
-  proof char_at_offset(end, shared.size)
-  (low_char, low_size) = low.bytes.decode_char(shared.size) else return shared
-  (high_char, high_size) = end.bytes.decode_char(shared.size) else return shared
-  prove Int(low_char) == code_at(low, length(shared))
-  prove Int(high_char) == code_at(end, length(shared))
-  is_next = are_neighbors(low_char, high_char) and end.size == shared.size + high_size
-  if is_next { with_last_chars(low, shared.size + low_size) } else { shared }
+  common = before_fork(low, end)
+  proof char_at_offset(low, common.size)
+  proof char_at_offset(end, common.size)
+  (low_char, low_size) = low.bytes.decode_char(common.size) else return common
+  (high_char, high_size) = end.bytes.decode_char(common.size) else return common
+  prove Int(low_char) == code_at(low, length(common))
+  prove Int(high_char) == code_at(end, length(common))
+  is_next = are_neighbors(low_char, high_char) and end.size == common.size + high_size
+  if is_next { with_last_chars(low, common.size + low_size) } else { common }
 }
 
 fn are_neighbors(char: Char, next: Char) -> Bool {
@@ -102,16 +113,16 @@ fn with_last_chars(low: Str, from: Int) -> Str {
   low[..size]
 }
 
-// The longest run of whole characters that both keys start with.
-internal fn shared_prefix(a: Str, b: Str) -> Str {
+// The whole characters that come before the first one at which two keys differ.
+internal fn before_fork(a: Str, b: Str) -> Str {
   claim a.is_boundary(result.size) and result == a[..result.size]
   claim b.is_boundary(result.size) and result == b[..result.size]
   claim length(result) == fork(a, b)
 
   same = a.bytes.common_prefix(b.bytes).size
-  shared = a.first_bytes(same)
-  proof fork_in_bytes(a, b, same, shared.size)
-  shared
+  common = a.first_bytes(same)
+  proof fork_in_bytes(a, b, same, common.size)
+  common
 }
 
 // Two keys fork at the character that has their first different byte.
@@ -125,11 +136,12 @@ proof fn fork_in_bytes(a: Str, b: Str, same: Int, at: Int) {
   char_at_offset(b, at)
 }
 
-// Every key in a range has its prefix. If the high bound doesn't, it's after every key that does.
-internal proof fn prefix_is_shared(low: Str, high: Str?, key: Str) {
+// Every key in a range has its shared start. If the high bound doesn't, it's after every key that
+// does.
+internal proof fn keys_have_shared_start(low: Str, high: Str?, key: Str) {
   require if high is some(end) { low <= end }
 
-  spec start = prefix_length(low, high)
+  spec start = shared_start_length(low, high)
   claim if low <= key and is_under(key, high) { agree(low, key, start) }
   claim if agree(low, key, start) and high is some(end) { agree(low, end, start) or key < end }
 
@@ -137,21 +149,21 @@ internal proof fn prefix_is_shared(low: Str, high: Str?, key: Str) {
   if high is some(end) { order_of(key, end) }
 }
 
-// No longer text is shared: unless the prefix is all of the low bound, some key in the range leaves
-// that bound at the very next character.
-pub proof fn prefix_is_longest(low: Str, high: Str?) {
+// No longer text is shared: unless the shared start is all of the low bound, some key in the range
+// leaves that bound at the very next character.
+pub proof fn shared_start_is_longest(low: Str, high: Str?) {
   require is_under(low, high)
 
-  spec start = prefix_length(low, high)
+  spec start = shared_start_length(low, high)
   claim start == length(low) or any key: AnyKey {
     key.is_in(low, high) and code_at(key.bytes, start) != code_at(low, start)
   }
 
   if start == length(low) { return }
   if high is some(end) { order_of(low, end) }
-  (prefix, later) = (first_chars(low, start), next_code(code_at(low, start)))
-  push_code(prefix, Char(u32(later)))
-  key = AnyKey { bytes: prefix + utf8_of(later) }
+  (shared, later) = (first_chars(low, start), next_code(code_at(low, start)))
+  push_code(shared, Char(u32(later)))
+  key = AnyKey { bytes: shared + utf8_of(later) }
   order_at(low, key.bytes, start)
   if high is some(end) { order_of(key.bytes, end) }
 }
@@ -163,13 +175,13 @@ pub spec fn AnyKey.is_in(self, low: Str, high: Str?) -> Bool {
   is_utf8(@bytes) and low <= @bytes and not (high is some(end) and end <= @bytes)
 }
 
-// A part of a range has at least the range's prefix, so it has all of the range's keys that it
-// spans.
-internal proof fn part_keeps_prefix(low: Str, high: Str?, from: Str, to: Str?) {
+// A part of a range has at least the range's shared start, so it has all of the range's keys that
+// it spans.
+internal proof fn part_keeps_shared_start(low: Str, high: Str?, from: Str, to: Str?) {
   require low <= from, is_under(from, high)
   require to == high or to is some(end) and from < end and is_under(end, high)
-  claim prefix_length(low, high) <= prefix_length(from, to)
+  claim shared_start_length(low, high) <= shared_start_length(from, to)
 
-  prefix_is_shared(low, high, from)
-  if to is some(end) { prefix_is_shared(low, high, end) }
+  keys_have_shared_start(low, high, from)
+  if to is some(end) { keys_have_shared_start(low, high, end) }
 }
