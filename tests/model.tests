@@ -223,3 +223,8 @@ pub fn Case.remaining(self, samples: [Sample]) -> List<Sample> {
 
   weights.map((key, weight) => Sample(key, weight)).sorted_by(sample => sample.key[..])
 }
+
+// The plain samples that count, in order.
+pub fn Case.remaining_keys(self, samples: [Text]) -> List<Text> {
+  @remaining(samples.map(key => Sample(key, 1))).map(sample => sample.key)
+}

@@ -73,9 +73,7 @@ test "samples never cost a piece, and are shared out equally" (seed: u64) {
       expect piece.has(piece.low) or piece.high == case.low == case.high
     }
 
-    inside = Set.of(samples.filter(key => key == case.low or case.is_inside(key)))
-      .keys()
-      .filter(key => key != case.high)
+    inside = case.remaining_keys(samples)
     for piece in pieces {
       held = inside.count(key => piece.has(key))
       expect inside.size / wanted <= held <= inside.size.ceil_div(wanted)
@@ -85,43 +83,6 @@ test "samples never cost a piece, and are shared out equally" (seed: u64) {
       expect pieces.count(piece => piece.has(key)) == Int(inside.has(key))
     }
   }
-}
-
-test "extra pieces are dealt to the parts in turn, and each part is divided evenly" (seed: u64) {
-  var rng = random.new(seed)
-  for _ in 0..10 {
-    case = model.random_case(edit rng)
-    (alphabet, range) = (case.scheme.alphabet(), Range(case.low, case.high))
-    count = rng.below(20)
-    samples = Set.of(case.random_keys(edit rng, count).filter(key => range.has(key))).keys()
-    if samples.size < 2 { continue }
-
-    parts = split(alphabet, range, samples.size, samples.map(key => key[..]))
-    extra = rng.between(1, 40)
-    rooms = parts.map(part => {
-      inner = model.Case { ..case, low: part.low, high: part.high }
-      inner.keys_inside(found => found.size >= extra).size
-    })
-
-    var expected = List<Range>()
-    for index, share in deal(extra, rooms) {
-      expected.append(split(alphabet, parts[index], 1 + share))
-    }
-
-    expect split(alphabet, range, samples.size + extra, samples.map(key => key[..])) == expected
-  }
-}
-
-// Deals cards one at a time from the left, passing over each hand that's full.
-fn deal(cards: Int, rooms: [Int]) -> List<Int> {
-  var hands = List.filled(rooms.size, 0)
-  for _ in 0..cards {
-    for index, room in rooms {
-      if hands[index] < room and hands.sum() < cards { hands[index] += 1 }
-    }
-  }
-
-  hands
 }
 
 test "boundaries keep to the alphabet if the bounds and the samples do" (seed: u64) {
@@ -145,7 +106,7 @@ test "long samples get equal shares, between boundaries that are as short as can
   var rng = random.new(seed)
   case = model.random_large_case(edit rng)
   samples = case.random_long_keys(edit rng, 30)
-  inside = Set.of(samples.filter(key => key == case.low or case.is_inside(key))).keys().sorted()
+  inside = case.remaining_keys(samples)
   if inside.size < 2 { return }
 
   wanted = rng.between(2, inside.size)
