@@ -1,7 +1,7 @@
 import keyrange { Alphabet, Gauge, Range, Sample }
 import random { Rng }
 import ./model
-import ./sampled_progress { expect_readings }
+import ./readings { expect_readings }
 
 test "a scan hands over the later half of what's left, and is measured against the rest" {
   var gauge = Gauge(Alphabet(keyrange.decimal), Range.all())

@@ -1,8 +1,7 @@
 import keyrange { Alphabet, Gauge, Range }
 import random
 import ./model
-
-const step = 1.0 / F64(1 << 41)
+import ./readings { expect_to_follow_the_model, step }
 
 test "progress is the key's share of the way from low to high" {
   gauge = Gauge(Alphabet(keyrange.decimal), Range("2", "6"))
@@ -55,17 +54,4 @@ test "the same holds for long keys and large alphabets" (seed: u64) {
   var rng = random.new(seed)
   case = model.random_large_case(edit rng)
   expect_to_follow_the_model(case, case.random_long_keys(edit rng, 12))
-}
-
-fn expect_to_follow_the_model(case: model.Case, keys: [Text]) {
-  gauge = Gauge(case.scheme.alphabet(), Range(case.low, case.high))
-  var before = 0.0
-  for key in keys.sorted() {
-    progress = gauge.progress(key)
-    expect before <= progress <= 1.0
-    before = progress
-    if case.is_inside(key) {
-      expect (progress - (case.share_before(key) else 0.0)).abs() <= step + 1e-15
-    }
-  }
 }

@@ -1,11 +1,7 @@
 import keyrange { Alphabet, Gauge, Range, Sample }
 import random
 import ./model
-
-pub fn expect_readings(gauge: Gauge, keys: [Str], expected: [F64]) {
-  expect keys.size == expected.size
-  for index, key in keys { expect (gauge.progress(key) - expected[index]).abs() <= 1e-9 }
-}
+import ./readings { expect_readings, expect_to_follow_the_model }
 
 test "progress passes through the middle of each sample's weight" {
   gauge = Gauge.weighted(Alphabet(keyrange.decimal), Range.all(), [Sample("2", 3), Sample("4", 1)])
@@ -75,47 +71,12 @@ test "progress with samples never falls, and agrees with whole fractions" (seed:
   case = model.random_case(edit rng)
   keys = case.random_keys(edit rng, 40)
   count = rng.below(25)
-  expect_to_follow_the_model(case, model.weigh_at_random(edit rng, keys[..count]), keys)
+  expect_to_follow_the_model(case, keys, model.weigh_at_random(edit rng, keys[..count]))
 }
 
 test "the same holds for long samples and large alphabets" (seed: u64) {
   var rng = random.new(seed)
   case = model.random_large_case(edit rng)
   keys = case.random_long_keys(edit rng, 20)
-  expect_to_follow_the_model(case, model.weigh_at_random(edit rng, keys[..12]), keys)
-}
-
-fn expect_to_follow_the_model(case: model.Case, samples: [Sample], keys: [Text]) {
-  (alphabet, range) = (case.scheme.alphabet(), Range(case.low, case.high))
-  (gauge, unsampled) = (Gauge.weighted(alphabet, range, samples), Gauge(alphabet, range))
-  remaining = case.remaining(samples)
-  var before = 0.0
-  for key in keys.sorted() {
-    progress = gauge.progress(key)
-    expect before <= progress <= 1.0
-    before = progress
-    if remaining.size >= 2 and case.is_inside(key) {
-      expect (progress - reading_inside(case, remaining, key)).abs() <= 1e-9
-    } else {
-      expect progress == unsampled.progress(key)
-    }
-  }
-}
-
-// Closes in on the key's two neighbors, and goes from one's reading to the other's.
-fn reading_inside(case: model.Case, samples: [Sample], key: Str) -> F64 {
-  total = F64(samples.sum(sample => sample.weight))
-  var low = case.low, high = case.high, from = 0.0, to = 1.0
-  for index, sample in samples {
-    reading =
-      (F64(samples[..index].sum(earlier => earlier.weight)) + F64(sample.weight) / 2.0) / total
-    if sample.key > key {
-      (high, to) = (sample.key, reading)
-      break
-    }
-
-    if sample.key != case.low { (low, from) = (sample.key, reading) }
-  }
-
-  from + (to - from) * (model.Case { ..case, low, high }.share_before(key) else 0.0)
+  expect_to_follow_the_model(case, keys, model.weigh_at_random(edit rng, keys[..12]))
 }
