@@ -1,4 +1,4 @@
-import random
+import random { Rng }
 
 fn sums_of(weights: [Int]) -> List<Int> {
   List.filled_by(weights.size + 1, gap => weights[..gap].sum())
@@ -40,27 +40,30 @@ test "equal samples share their pieces evenly, whatever heavy ones are at the en
 }
 
 test "the cuts are those that trying every split would choose" (seed: u64) {
-  var rng = random.new(seed), weights = List<Int>()
+  var rng = random.new(seed)
+  for weights in [often_tied_weights(edit rng), far_apart_weights(edit rng)] {
+    sums = sums_of(weights)
+    for pieces in 1..sums.size {
+      expect lightest_cuts(sums, pieces) == try_every_split(sums, pieces)
+    }
+  }
+}
+
+fn often_tied_weights(edit rng: Rng) -> List<Int> {
+  var weights = List<Int>()
   most = [2, 5, 30, 10.pow(17)][rng.below(4)]
   for _ in 0..rng.between(1, 10) {
     weights.push(if rng.chance(0.3) { 1 } else { rng.between(1, most) })
   }
 
-  sums = sums_of(weights)
-  for pieces in 1..sums.size {
-    expect lightest_cuts(sums, pieces) == try_every_split(sums, pieces)
-  }
+  weights
 }
 
-test "the same holds for weights of very different sizes" (seed: u64) {
-  var rng = random.new(seed), weights = List<Int>()
+fn far_apart_weights(edit rng: Rng) -> List<Int> {
+  var weights = List<Int>()
   bits = [4, 8, 57][rng.below(3)]
   for _ in 0..rng.between(1, 10) { weights.push(rng.between(1, 1 << rng.below(bits))) }
-
-  sums = sums_of(weights)
-  for pieces in 1..sums.size {
-    expect lightest_cuts(sums, pieces) == try_every_split(sums, pieces)
-  }
+  weights
 }
 
 fn try_every_split(sums: [Int], pieces: Int) -> List<Int> {

@@ -2,40 +2,40 @@ import keyrange { Alphabet, ReversedBounds, between }
 import random
 import ./model
 
-fn in_decimal(low: Str, high: Str?) -> Text? { between(Alphabet(keyrange.decimal), low, high) }
+fn decimal_between(low: Str, high: Str?) -> Text? { between(Alphabet(keyrange.decimal), low, high) }
 
 test "the key is the shortest, and then the middle one" {
-  expect in_decimal("1", "9") == "5"
-  expect in_decimal("1", "2") == "15"
-  expect in_decimal("123456", "2000001") == "2"
-  expect in_decimal("1999", "2") == "19995"
-  expect in_decimal("", none) == "5"
-  expect in_decimal("99", none) == "995"
+  expect decimal_between("1", "9") == "5"
+  expect decimal_between("1", "2") == "15"
+  expect decimal_between("123456", "2000001") == "2"
+  expect decimal_between("1999", "2") == "19995"
+  expect decimal_between("", none) == "5"
+  expect decimal_between("99", none) == "995"
 }
 
 test "a key that ends in zero is the last resort" {
-  expect in_decimal("1", "11") == "105"
-  expect in_decimal("1", "100") == "10"
+  expect decimal_between("1", "11") == "105"
+  expect decimal_between("1", "100") == "10"
 }
 
 test "neighbors have nothing between them" {
-  expect in_decimal("1", each("1", "10")) is none
+  expect decimal_between("1", each("1", "10")) is none
   expect between(Alphabet.by_position(["ab", "ab"]), "ab", "b") is none
 }
 
 test "the bounds needn't be in the alphabet" {
-  expect in_decimal("été/1", "été/3") == "été/2"
-  expect in_decimal("1~", "3") == "2"
-  expect in_decimal("1/", "11") == "105"
-  expect in_decimal("x", none) is none
+  expect decimal_between("été/1", "été/3") == "été/2"
+  expect decimal_between("1~", "3") == "2"
+  expect decimal_between("1/", "11") == "105"
+  expect decimal_between("x", none) is none
 }
 
-test "reversed bounds are refused" { expect in_decimal("2", "1") fails ReversedBounds {} }
+test "reversed bounds are refused" { expect decimal_between("2", "1") fails ReversedBounds {} }
 
 test "there's always room for another key beside one that was found" (goes_up: List<Bool>) {
   var low = "1", high = "2"
   for is_up in goes_up {
-    key = in_decimal(low, high) else panic("there's no room between {low} and {high}")
+    key = decimal_between(low, high) else panic("there's no room between {low} and {high}")
     if is_up { low = key } else { high = key }
     expect low < high
   }

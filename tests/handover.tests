@@ -164,7 +164,7 @@ test "handovers agree with splitting and measuring by hand" (seed: u64) {
   expect_handovers_as_by_hand(edit rng, case, keys)
 }
 
-test "the same holds for long keys and large alphabets" (seed: u64) {
+test "handovers of long keys in large alphabets agree with those made by hand" (seed: u64) {
   var rng = random.new(seed)
   case = model.random_large_case(edit rng)
   keys = case.random_long_keys(edit rng, 30)

@@ -50,7 +50,7 @@ test "progress never falls, and agrees with whole fractions" (seed: u64) {
   expect_to_follow_the_model(case, case.random_keys(edit rng, 30))
 }
 
-test "the same holds for long keys and large alphabets" (seed: u64) {
+test "progress follows the model for long keys and large alphabets" (seed: u64) {
   var rng = random.new(seed)
   case = model.random_large_case(edit rng)
   expect_to_follow_the_model(case, case.random_long_keys(edit rng, 12))

@@ -74,7 +74,7 @@ test "progress with samples never falls, and agrees with whole fractions" (seed:
   expect_to_follow_the_model(case, keys, model.weigh_at_random(edit rng, keys[..count]))
 }
 
-test "the same holds for long samples and large alphabets" (seed: u64) {
+test "progress follows the model for long samples and large alphabets" (seed: u64) {
   var rng = random.new(seed)
   case = model.random_large_case(edit rng)
   keys = case.random_long_keys(edit rng, 20)

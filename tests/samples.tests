@@ -2,19 +2,19 @@ import keyrange { Alphabet, Range, boundaries, split }
 import random
 import ./model
 
-fn in_lowercase(pieces: Int, samples: [Str]) -> List<Text> {
+fn cuts_by_samples(pieces: Int, samples: [Str]) -> List<Text> {
   boundaries(Alphabet(keyrange.lowercase), Range("b", "y"), pieces, samples)
 }
 
 test "boundaries go where the samples are" {
   samples = ["mabel", "mack", "madge", "mae", "mark", "martha", "marvin", "wendy"]
-  expect in_lowercase(4, samples) == ["mad", "mal", "maru"]
+  expect cuts_by_samples(4, samples) == ["mad", "mal", "maru"]
 }
 
 test "order, repeats and samples outside the range make no difference" {
-  expect in_lowercase(2, ["z", "h", "c", "c", "c", "a", "y", "f", "d"])
-    == in_lowercase(2, ["c", "d", "f", "h"])
-  expect in_lowercase(5, ["a", "y", "z"]) == in_lowercase(5, [])
+  expect cuts_by_samples(2, ["z", "h", "c", "c", "c", "a", "y", "f", "d"])
+    == cuts_by_samples(2, ["c", "d", "f", "h"])
+  expect cuts_by_samples(5, ["a", "y", "z"]) == cuts_by_samples(5, [])
 }
 
 test "with more pieces than samples, each sample's part is divided evenly" {
@@ -34,7 +34,7 @@ test "the middle of a gap is used if it has as few characters, whatever their by
 }
 
 test "samples outside the alphabet are still told apart" {
-  expect in_lowercase(4, ["josé/c", "josé/g", "josê", "josë1"]) == ["josé/e", "josê", "josë"]
+  expect cuts_by_samples(4, ["josé/c", "josé/g", "josê", "josë1"]) == ["josé/e", "josê", "josë"]
 }
 
 test "a part with too few keys gives its share to the others, on either side" {

@@ -2,7 +2,7 @@ import keyrange { Alphabet, Range, boundaries, split }
 import random
 import ./model
 
-fn in_decimal(low: Str, high: Str?, pieces: Int) -> List<Text> {
+fn decimal_boundaries(low: Str, high: Str?, pieces: Int) -> List<Text> {
   boundaries(Alphabet(keyrange.decimal), Range(low, high), pieces)
 }
 
@@ -22,26 +22,26 @@ test "one piece is the whole range, even an empty one" {
 }
 
 test "boundaries are no longer than evenness needs" {
-  expect in_decimal("", none, 3) == ["33", "67"]
-  expect in_decimal("1000001", "4999999", 4) == ["2", "3", "4"]
-  expect in_decimal("logs/1", "logs/2", 4) == ["logs/125", "logs/15", "logs/175"]
+  expect decimal_boundaries("", none, 3) == ["33", "67"]
+  expect decimal_boundaries("1000001", "4999999", 4) == ["2", "3", "4"]
+  expect decimal_boundaries("logs/1", "logs/2", 4) == ["logs/125", "logs/15", "logs/175"]
 }
 
 test "rounding doesn't carry a boundary past a twentieth of a piece" {
   // "22" would be 0.05003 of a piece from its place, and "19" would be 0.050007.
-  expect in_decimal("1", "35264", 2) == ["23"]
-  expect in_decimal("100099", "383999", 3) == ["195", "29"]
+  expect decimal_boundaries("1", "35264", 2) == ["23"]
+  expect decimal_boundaries("100099", "383999", 3) == ["195", "29"]
 }
 
 test "a folder's range is split, though its slash isn't in the alphabet" {
-  expect in_decimal("logs/", "logs0", 4) == ["logs/25", "logs/5", "logs/75"]
-  expect in_decimal("logs/6", "logs0", 2) == ["logs/8"]
+  expect decimal_boundaries("logs/", "logs0", 4) == ["logs/25", "logs/5", "logs/75"]
+  expect decimal_boundaries("logs/6", "logs0", 2) == ["logs/8"]
 }
 
 test "carries cross long runs of digits" {
   nines = "9".repeat(500)
   zeros = "0".repeat(500)
-  expect in_decimal("1{nines}8", "2{zeros}2", 4) == ["1{nines}9", "2", "2{zeros}1"]
+  expect decimal_boundaries("1{nines}8", "2{zeros}2", 4) == ["1{nines}9", "2", "2{zeros}1"]
 }
 
 test "each position counts in its own characters" {
@@ -55,7 +55,7 @@ test "too few keys give fewer pieces" {
     == ["a", "aa", "ab", "b", "ba", "bb"]
   expect boundaries(Alphabet(keyrange.decimal), Range("1", "1000"), Int.max_value())
     == ["10", "100"]
-  expect in_decimal("1", "10", 2).is_empty()
+  expect decimal_boundaries("1", "10", 2).is_empty()
 }
 
 test "keys that end in zero are only used once the others have run out" {

@@ -2,30 +2,35 @@ import keyrange { Alphabet, Range, Sample, split, weighted_boundaries, weighted_
 import random
 import ./model
 
-fn in_decimal(pieces: Int, pairs: [(Str, Int)], low: Str = "", high: Str? = none) -> List<Text> {
+fn cuts_by_weight(
+  pieces: Int,
+  pairs: [(Str, Int)],
+  low: Str = "",
+  high: Str? = none,
+) -> List<Text> {
   samples = pairs.map(((key, weight)) => Sample(key, weight))
   weighted_boundaries(Alphabet(keyrange.decimal), Range(low, high), pieces, samples)
 }
 
 test "boundaries go where the weight is" {
-  expect in_decimal(2, [("1", 6), ("3", 2), ("5", 2), ("7", 2)]) == ["2"]
-  expect in_decimal(2, [("1", 7), ("3", 7), ("5", 7), ("7", 7)]) == ["4"]
+  expect cuts_by_weight(2, [("1", 6), ("3", 2), ("5", 2), ("7", 2)]) == ["2"]
+  expect cuts_by_weight(2, [("1", 7), ("3", 7), ("5", 7), ("7", 7)]) == ["4"]
 }
 
 test "repeats are added, and samples outside the range are ignored" {
-  expect in_decimal(2, [("1", 3), ("5", 2), ("3", 2), ("7", 2), ("1", 3), ("9", 50)], high: "8")
+  expect cuts_by_weight(2, [("1", 3), ("5", 2), ("3", 2), ("7", 2), ("1", 3), ("9", 50)], high: "8")
     == ["2"]
 }
 
 test "fewer than two different samples change nothing" {
-  expect in_decimal(4, [], high: "8") == ["2", "4", "6"]
-  expect in_decimal(4, [("1", 3), ("1", 5), ("8", 2)], high: "8") == ["2", "4", "6"]
+  expect cuts_by_weight(4, [], high: "8") == ["2", "4", "6"]
+  expect cuts_by_weight(4, [("1", 3), ("1", 5), ("8", 2)], high: "8") == ["2", "4", "6"]
 }
 
 test "the heaviest piece is as light as it can be, and every piece holds a sample" {
-  expect in_decimal(3, [("1", 2), ("3", 3), ("5", 5), ("7", 1), ("9", 1)]) == ["4", "6"]
-  expect in_decimal(3, [("1", 20), ("3", 1), ("5", 1), ("7", 1), ("9", 1)]) == ["2", "6"]
-  expect in_decimal(3, [("1", 1), ("3", 1), ("5", 1), ("7", 1), ("9", 20)]) == ["4", "8"]
+  expect cuts_by_weight(3, [("1", 2), ("3", 3), ("5", 5), ("7", 1), ("9", 1)]) == ["4", "6"]
+  expect cuts_by_weight(3, [("1", 20), ("3", 1), ("5", 1), ("7", 1), ("9", 1)]) == ["2", "6"]
+  expect cuts_by_weight(3, [("1", 1), ("3", 1), ("5", 1), ("7", 1), ("9", 20)]) == ["4", "8"]
 }
 
 // The boundaries of ten pieces of "00" to "99", where one weighs 1,000 and the others 1.
@@ -42,21 +47,21 @@ test "one heavy sample doesn't starve the pieces beside it" {
 
 test "a sample under the mean can be over the level, which needn't be whole" {
   light = ["3", "4", "5", "6", "7", "8", "9"].map(key => (key, 1))
-  expect in_decimal(4, light + [("1", 100), ("2", 10)]) == ["2", "3", "6"]
+  expect cuts_by_weight(4, light + [("1", 100), ("2", 10)]) == ["2", "3", "6"]
 }
 
 test "the level is found after repeats are added and samples outside the range are dropped" {
   others = [("0", 1000), ("3", 1), ("5", 1), ("7", 1), ("9", 1)]
-  expect in_decimal(3, List.filled(5, ("1", 4)) + others, low: "1") == ["2", "6"]
+  expect cuts_by_weight(3, List.filled(5, ("1", 4)) + others, low: "1") == ["2", "6"]
 }
 
 test "a further piece goes to the part with the most weight per piece, the earlier on a tie" {
-  expect in_decimal(6, [("2", 5), ("8", 1)]) == ["1", "2", "3", "4", "5"]
-  expect in_decimal(4, [("2", 2), ("8", 1)]) == ["16", "33", "5"]
+  expect cuts_by_weight(6, [("2", 5), ("8", 1)]) == ["1", "2", "3", "4", "5"]
+  expect cuts_by_weight(4, [("2", 2), ("8", 1)]) == ["16", "33", "5"]
 }
 
 test "a heavy part with no key left is passed over" {
-  expect in_decimal(4, [("19", 1), ("2", 100)], "1", "20") == ["133", "167", "2"]
+  expect cuts_by_weight(4, [("19", 1), ("2", 100)], "1", "20") == ["133", "167", "2"]
 }
 
 test "asking for every piece ends when the keys run out, however uneven the weights" {
@@ -68,13 +73,13 @@ test "asking for every piece ends when the keys run out, however uneven the weig
 
 test "a weight below 1 is refused, even outside the range or for one piece" {
   (pieces, weight) = (each(1, 2), each(0, -1))
-  expect in_decimal(pieces, [("1", weight)]) fails keyrange.WeightError.below_one(0)
-  expect in_decimal(pieces, [("1", weight)], "2", "6") fails keyrange.WeightError.below_one(0)
+  expect cuts_by_weight(pieces, [("1", weight)]) fails keyrange.WeightError.below_one(0)
+  expect cuts_by_weight(pieces, [("1", weight)], "2", "6") fails keyrange.WeightError.below_one(0)
 }
 
 test "the weights may total 10^18, and no more" {
-  expect in_decimal(2, [("1", 10.pow(18)), ("3", 1)]) fails keyrange.WeightError.total_too_large
-  expect in_decimal(2, [("1", 10.pow(18) - 1), ("3", 1)]) == ["2"]
+  expect cuts_by_weight(2, [("1", 10.pow(18)), ("3", 1)]) fails keyrange.WeightError.total_too_large
+  expect cuts_by_weight(2, [("1", 10.pow(18) - 1), ("3", 1)]) == ["2"]
 }
 
 test "a list with both faults is refused for its first weight below 1, by every call" {
