@@ -54,7 +54,12 @@ test "it finds what trying every spelling finds" (seed: u64) {
 
 test "between long bounds over a large alphabet, no shorter key would do" (seed: u64) {
   var rng = random.new(seed)
-  case = model.random_large_case(edit rng)
+
+  // Few of these cases leave a shorter key to rule out, so each run draws many.
+  for _ in 0..20 { expect_no_shorter_key(model.random_large_case(edit rng)) }
+}
+
+fn expect_no_shorter_key(case: model.Case) {
   found = between(case.scheme.alphabet(), case.low, case.high)
   expect (found is none) == case.keys_inside(keys => not keys.is_empty()).is_empty()
   key = found else return
