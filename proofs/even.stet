@@ -35,6 +35,7 @@ spec fn is_near(width: Int, pieces: Int, number: Int, mark: Int) -> Bool {
   30 * pieces - width <= 20 * (mark * pieces - number * width) <= width - 30 * pieces
 }
 
+// Any mark within the leeway of a boundary's rounded place is still near its exact place.
 proof fn leeway_leaves_room(
   width: Int,
   pieces: Int,
@@ -49,8 +50,6 @@ proof fn leeway_leaves_room(
   require mark - leeway <= chosen <= mark + leeway
 
   claim if width >= 1024 * pieces { is_near(width, pieces, number, chosen) }
-
-  if width < 1024 * pieces { return }
 }
 
 // The digits that a ruler cut off can't use up the room that was spared.
