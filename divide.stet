@@ -54,6 +54,8 @@ internal fn by_samples(
   for group in 1..groups {
     invariant boundaries.size == group - 1 and range.is_divided_by(boundaries)
     invariant are_at_cuts(samples, cuts, boundaries)
+
+    // The last boundary is no later than its piece's first sample, so the next one comes after it.
     invariant cuts[group - 1] < keys.size
       and last_of(range.low, boundaries) <= keys[cuts[group - 1]]
 

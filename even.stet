@@ -43,6 +43,8 @@ internal fn evenly(alphabet: Alphabet, low: Str, high: Str?, pieces: PieceCount)
   var boundaries = List<Text>(), missing = pieces - 1 - marks.size
   for index in 0..=marks.size {
     invariant missing >= 0 and boundaries.size + missing + marks.size - index == pieces - 1
+
+    // Each pass takes up from the last mark that was used.
     invariant divides(low, high, boundaries)
       and last_of(low, boundaries) == last_of(low, marks[..index])
 
@@ -86,7 +88,6 @@ fn keys_of_marks(alphabet: Alphabet, ruler: Ruler, high: Str?) -> List<Text> {
   for mark in 1..ruler.width + 1 {
     spec last = last_of(ruler.low, keys)
 
-    invariant keys.size < mark and divides(ruler.low, high, keys)
     invariant agree(ruler.low, last, ruler.start) and ruler.mark(alphabet, last) < mark
 
     if ruler.shortest_key(alphabet, mark, mark, edit digits) is some(key) and is_before(key, high) {

@@ -183,8 +183,12 @@ fn join_parts(
   var boundaries = List<Text>()
   for index, part in take parts {
     invariant boundaries.size == min(index, separators.size) + boundary_count((old parts)[..index])
+
+    // What's been joined is in order, and has every separator so far.
     invariant range.is_divided_by(boundaries)
-    invariant every at in 0..min(index, separators.size) { boundaries.has(separators[at]) }
+      and every at in 0..min(index, separators.size) { boundaries.has(separators[at]) }
+
+    // Full parts leave out none of the range's usable keys.
     invariant if are_full {
       skips_no_usable_key(alphabet, range.low, range.high, boundaries)
     }

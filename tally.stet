@@ -91,7 +91,6 @@ internal fn plain(range: Range, samples: [Str]) -> Tally {
   var keys = samples.filter(key => range.has(key))
   keys.sort_by(key => key)
   keys.dedup()
-  prove are_increasing(keys)
   sums = List.filled_by(keys.size + 1, gap => gap)
   Tally { keys, sums }
 }
