@@ -22,8 +22,9 @@ internal fn Profile.new(alphabet: Alphabet, range: Range, samples: Tally) -> Pro
   proved require is_inside(samples, range)
   claim result.fits(alphabet, range)
 
+  kept = tally.owned(samples)
   var readings: List<Int> = [0]
-  for index, key in samples.keys {
+  for index, key in kept.keys {
     invariant readings.size == index + 1 and are_readings(readings)
     invariant readings[index] <= if index == 0 { 0 } else { reading_at(samples, index - 1) }
 
@@ -31,8 +32,6 @@ internal fn Profile.new(alphabet: Alphabet, range: Range, samples: Tally) -> Pro
   }
 
   readings.push(full_reading)
-
-  kept = tally.owned(samples)
   var rulers = List<Ruler>()
   for index in 0..kept.keys.size + 1 {
     (low, high) = bounds_of_part(range.low, range.high, kept.keys, index)
